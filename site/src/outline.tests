@@ -1,0 +1,32 @@
+// The limits of the stacks of a small room, a row for each x, as in "0-4".
+fn limits(outline: Outline) -> List<Text> {
+  List.filled_by(outline.side, x => {
+    row = List.filled_by(outline.side, y => Stack { x, y })
+    row.map(stack => "{outline.least(stack)}-{outline.most(stack)}").join(" ")
+  })
+}
+
+fn bitten_at(corner: Corner) -> List<Text> { limits(Outline.hexagon(4).with_bite(corner, 1, 2)) }
+
+const free = "0-4 0-4 0-4 0-4"
+
+test "a hexagon lets each of its stacks have any height, and has no room outside it" {
+  expect limits(Outline.hexagon(4)) == [free, free, free, free]
+  expect Outline.hexagon(4).most(Stack { x: 4, y: 0 }) == 0
+}
+
+test "three of the corners fill a block of the room" {
+  expect bitten_at(:top) == ["4-4 0-4 0-4 0-4", "4-4 0-4 0-4 0-4", free, free]
+  expect bitten_at(:lower_right) == List.filled(4, Text("1-4 1-4 0-4 0-4"))
+  expect bitten_at(:lower_left) == ["2-4 2-4 2-4 2-4", free, free, free]
+}
+
+test "the other three close a block off" {
+  expect bitten_at(:bottom) == [free, free, "0-4 0-4 0-4 0-0", "0-4 0-4 0-4 0-0"]
+  expect bitten_at(:upper_right) == [free, free, free, "0-2 0-2 0-2 0-2"]
+  expect bitten_at(:upper_left) == List.filled(4, Text("0-4 0-4 0-3 0-3"))
+}
+
+test "a bite stops at the corner, and at the middle of a side" {
+  expect Outline.hexagon(9).with_bite(:top, -3, 70).bite(:top) == Bite { before: 0, after: 4 }
+}
