@@ -1,0 +1,121 @@
+// The stacks of cubes, and every way in which they can change. Other modules can't write a Pile's
+// fields, so the rules here hold whatever they do.
+import ./outline { Height, Outline, Stack, longest_side }
+
+const stack_count = longest_side * longest_side
+
+type Slot = Int where 0 <= it < stack_count
+
+fn slot(stack: Stack) -> Slot { stack.x * longest_side + stack.y }
+
+pub type Pile {
+  pub readonly outline: Outline,
+  pub readonly cubes: Int,
+  heights: List<Height>,
+  pins: List<Bool>,
+} where heights.size == stack_count and pins.size == stack_count
+  claim @cubes == @heights.sum()
+  claim descends(@heights)
+  claim is_inside(@heights, @outline)
+
+// The staircase order: no stack is taller than any that's behind it.
+spec fn descends(heights: [Int]) -> Bool {
+  every back: Stack, front: Stack {
+    if back.x <= front.x and back.y <= front.y { heights[slot(back)] >= heights[slot(front)] }
+  }
+}
+
+spec fn is_inside(heights: [Int], outline: Outline) -> Bool {
+  every stack: Stack {
+    outline.least(stack) <= heights[slot(stack)] <= outline.most(stack)
+  }
+}
+
+// An even slope that about half fills the room. As tiles, it's the tumbling blocks of a quilt.
+pub fn Pile.sloped(outline: Outline) -> Pile {
+  heights = List<Height>.filled_by(stack_count, at => {
+    stack = stack_at(at)
+    outline.fit(stack, outline.side * 3 / 2 - 1 - stack.x - stack.y)
+  })
+
+  Pile { outline, cubes: heights.sum(), heights, pins: List.filled(stack_count, false) }
+}
+
+fn stack_at(at: Slot) -> Stack { Stack { x: at / longest_side, y: at % longest_side } }
+
+pub fn Pile.height(self, stack: Stack) -> Height { @heights[slot(stack)] }
+
+pub fn Pile.is_pinned(self, stack: Stack) -> Bool { @pins[slot(stack)] }
+
+pub fn Pile.set_pin(edit self, stack: Stack, is_pinned: Bool) {
+  claim @is_pinned(stack) == is_pinned
+  claim every other: Stack {
+    other == stack or @is_pinned(other) == (old self).is_pinned(other)
+  }
+
+  claim @heights == old @heights and @outline == old @outline
+
+  @pins[slot(stack)] = is_pinned
+}
+
+// Whether `after` is a later state of `before` in which the pins have held.
+pub spec fn keeps_pins(before: Pile, after: Pile) -> Bool {
+  every stack: Stack {
+    after.is_pinned(stack) == before.is_pinned(stack)
+      and if before.is_pinned(stack) { after.height(stack) == before.height(stack) }
+  }
+}
+
+spec fn Pile.allows(self, heights: [Int]) -> Bool {
+  descends(heights) and is_inside(heights, @outline)
+}
+
+spec fn changed(heights: [Int], stack: Stack, by: Int) -> [Int] {
+  heights.with_item_at(slot(stack), heights[slot(stack)] + by)
+}
+
+// Puts a cube on a stack, and returns false if that's refused.
+pub fn Pile.add(edit self, stack: Stack) -> Bool {
+  spec wanted = changed(old @heights, stack, 1)
+  claim result == (not @is_pinned(stack) and @allows(wanted))
+  claim if result { @heights == wanted } else { identical(self, old self) }
+  claim @cubes == old @cubes + Int(result) and @outline == old @outline
+  claim keeps_pins(old self, self)
+
+  if not @has_room_on(stack) { return false }
+  @heights[slot(stack)] += 1
+  @cubes += 1
+  true
+}
+
+// Takes the top cube off a stack, and returns false if that's refused.
+pub fn Pile.remove(edit self, stack: Stack) -> Bool {
+  spec wanted = changed(old @heights, stack, -1)
+  claim result == (not @is_pinned(stack) and @allows(wanted))
+  claim if result { @heights == wanted } else { identical(self, old self) }
+  claim @cubes == old @cubes - Int(result) and @outline == old @outline
+  claim keeps_pins(old self, self)
+
+  if not @has_loose_cube_on(stack) { return false }
+  @heights[slot(stack)] -= 1
+  @cubes -= 1
+  true
+}
+
+// A new cube has to lean on the two stacks behind it, or on the walls.
+fn Pile.has_room_on(self, stack: Stack) -> Bool {
+  (x, y, height) = (stack.x, stack.y, @height(stack))
+  (x == 0 or @height(Stack { x: x - 1, y }) > height)
+    and (y == 0 or @height(Stack { x, y: y - 1 }) > height)
+    and not @is_pinned(stack)
+    and height < @outline.most(stack)
+}
+
+// A cube is loose if the two stacks in front don't lean on it.
+fn Pile.has_loose_cube_on(self, stack: Stack) -> Bool {
+  (x, y, height) = (stack.x, stack.y, @height(stack))
+  (x == longest_side - 1 or @height(Stack { x: x + 1, y }) < height)
+    and (y == longest_side - 1 or @height(Stack { x, y: y + 1 }) < height)
+    and not @is_pinned(stack)
+    and height > @outline.least(stack)
+}

@@ -1,0 +1,42 @@
+// The heights of a small room, a row for each x.
+pub fn rows(pile: Pile) -> List<Text> {
+  side = pile.outline.side
+  List.filled_by(side, x => List.filled_by(side, y => "{pile.height(Stack { x, y })}").join(" "))
+}
+
+pub fn small_pile() -> Pile { Pile.sloped(Outline.hexagon(4)) }
+
+test "a new pile is an even slope, which half fills the room" {
+  expect rows(small_pile()) == ["4 4 3 2", "4 3 2 1", "3 2 1 0", "2 1 0 0"]
+  expect small_pile().cubes == 32
+}
+
+test "a cube is added only where the stairs still descend, and under the ceiling" {
+  var pile = small_pile()
+  expect pile.add(Stack { x: 1, y: 2 })
+  expect not pile.add(Stack { x: 1, y: 2 })
+  expect not pile.add(Stack { x: 3, y: 3 })
+  expect not pile.add(Stack { x: 0, y: 0 })
+  expect not pile.add(Stack { x: 4, y: 0 })
+  expect rows(pile) == ["4 4 3 2", "4 3 3 1", "3 2 1 0", "2 1 0 0"]
+  expect pile.cubes == 33
+}
+
+test "a cube is removed only if nothing leans on it" {
+  var pile = small_pile()
+  expect pile.remove(Stack { x: 1, y: 1 })
+  expect not pile.remove(Stack { x: 1, y: 1 })
+  expect not pile.remove(Stack { x: 0, y: 0 })
+  expect not pile.remove(Stack { x: 3, y: 3 })
+  expect rows(pile) == ["4 4 3 2", "4 2 2 1", "3 2 1 0", "2 1 0 0"]
+  expect pile.cubes == 31
+}
+
+test "a pinned stack neither takes a cube nor gives one, until it's unpinned" {
+  var pile = small_pile()
+  stack = Stack { x: 1, y: 1 }
+  pile.set_pin(stack, true)
+  expect not pile.add(stack) and not pile.remove(stack)
+  pile.set_pin(stack, false)
+  expect pile.add(stack)
+}
