@@ -102,6 +102,26 @@ pub fn Pile.remove(edit self, stack: Stack) -> Bool {
   true
 }
 
+// Whether two squares of the floor touch, along a side or at a corner.
+pub fn are_neighbors(a: Stack, b: Stack) -> Bool {
+  a != b and (a.x - b.x).abs() <= 1 and (a.y - b.y).abs() <= 1
+}
+
+// Moves the top cube of one stack to its neighbor, and returns false if that's refused.
+pub fn Pile.move(edit self, from: Stack, to: Stack) -> Bool {
+  spec wanted = changed(changed(old @heights, from, -1), to, 1)
+  spec is_held = old (@is_pinned(from) or @is_pinned(to))
+  claim result == (are_neighbors(from, to) and not is_held and @allows(wanted))
+  claim if result { @heights == wanted } else { identical(self, old self) }
+  claim @cubes == old @cubes and @outline == old @outline
+  claim keeps_pins(old self, self)
+
+  if not are_neighbors(from, to) or not @remove(from) { return false }
+  if @add(to) { return true }
+  _ = @add(from)
+  false
+}
+
 // A new cube has to lean on the two stacks behind it, or on the walls.
 fn Pile.has_room_on(self, stack: Stack) -> Bool {
   (x, y, height) = (stack.x, stack.y, @height(stack))

@@ -40,3 +40,12 @@ test "a pinned stack neither takes a cube nor gives one, until it's unpinned" {
   pile.set_pin(stack, false)
   expect pile.add(stack)
 }
+
+test "a cube moves only to a neighbor, and a refused move puts it back" {
+  var pile = small_pile()
+  expect not pile.move(Stack { x: 0, y: 3 }, Stack { x: 3, y: 0 })
+  expect not pile.move(Stack { x: 1, y: 1 }, Stack { x: 1, y: 2 })
+  expect pile == small_pile()
+  expect pile.move(Stack { x: 1, y: 2 }, Stack { x: 2, y: 1 })
+  expect rows(pile) == ["4 4 3 2", "4 3 1 1", "3 3 1 0", "2 1 0 0"]
+}

@@ -1,0 +1,17 @@
+// Random numbers by xorshift. The shuffle draws millions a second, and std's generator works in 64
+// bits, which is slow in a browser.
+
+pub type Dice { state: u32 }
+
+// The state must never be zero, or it would stay there.
+pub fn Dice.new(seed: u32) -> Dice { Dice { state: (seed *% 2_654_435_761) | 1 } }
+
+pub fn Dice.below(edit self, limit: Int) -> Int {
+  require 1 <= limit <= 4096
+  claim 0 <= result < limit
+
+  @state ^= @state <<% 13
+  @state ^= @state >> 17
+  @state ^= @state <<% 5
+  (Int(@state >> 14) * limit) >> 18
+}

@@ -1,0 +1,26 @@
+// Shuffling. A move and its reverse are tried equally often, so in the long run every pile that the
+// moves can reach is equally likely. Nothing here favors the corners: they freeze by themselves.
+import ./dice { Dice }
+import ./outline { Place, Stack }
+import ./pile { Pile, keeps_pins }
+
+const steps_x = [1, 1, 0, -1, -1, -1, 0, 1]
+const steps_y = [0, 1, 1, 1, 0, -1, -1, -1]
+
+// Tries random moves between neighbors, and returns how many of them were allowed.
+pub fn shuffle(edit pile: Pile, edit dice: Dice, tries: Size) -> Size {
+  claim pile.cubes == old pile.cubes and pile.outline == old pile.outline
+  claim keeps_pins(old pile, pile)
+
+  side = pile.outline.side
+  var moves = 0
+  for _ in 0..tries {
+    from = Stack { x: dice.below(side), y: dice.below(side) }
+    way = dice.below(8)
+    x = Place.of(from.x + steps_x[way]) else continue
+    y = Place.of(from.y + steps_y[way]) else continue
+    if pile.move(from, Stack { x, y }) { moves += 1 }
+  }
+
+  moves
+}
