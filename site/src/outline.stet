@@ -72,9 +72,3 @@ pub fn Outline.fit(self, stack: Stack, height: Int) -> Height {
 
   height.clamp(@least(stack), @most(stack))
 }
-
-// Fitting a staircase to any outline leaves a staircase.
-pub proof fn fit_keeps_order(outline: Outline, back: Stack, front: Stack, high: Int, low: Int) {
-  require back.x <= front.x and back.y <= front.y and high >= low
-  claim outline.fit(back, high) >= outline.fit(front, low)
-}

@@ -122,6 +122,33 @@ pub fn Pile.move(edit self, from: Stack, to: Stack) -> Bool {
   false
 }
 
+// Trims and fills the stacks to fit a new outline, unless that would change a pinned one.
+pub fn Pile.reshape(edit self, outline: Outline) -> Bool {
+  spec before = old self
+  claim result == every stack: Stack {
+    if before.is_pinned(stack) {
+      outline.fit(stack, before.height(stack)) == before.height(stack)
+    }
+  }
+
+  claim if result {
+    @outline == outline
+      and every stack: Stack { @height(stack) == outline.fit(stack, before.height(stack)) }
+  } else {
+    identical(self, before)
+  }
+
+  claim keeps_pins(before, self)
+
+  heights = List<Height>.filled_by(stack_count, at => outline.fit(stack_at(at), @heights[at]))
+  for at in 0..stack_count {
+    if @pins[at] and heights[at] != @heights[at] { return false }
+  }
+
+  self = Pile { outline, cubes: heights.sum(), heights, pins: @pins }
+  true
+}
+
 // A new cube has to lean on the two stacks behind it, or on the walls.
 fn Pile.has_room_on(self, stack: Stack) -> Bool {
   (x, y, height) = (stack.x, stack.y, @height(stack))

@@ -49,3 +49,21 @@ test "a cube moves only to a neighbor, and a refused move puts it back" {
   expect pile.move(Stack { x: 1, y: 2 }, Stack { x: 2, y: 1 })
   expect rows(pile) == ["4 4 3 2", "4 3 1 1", "3 3 1 0", "2 1 0 0"]
 }
+
+test "reshaping fills and trims just the stacks that the bites reach" {
+  var pile = small_pile()
+  expect pile.reshape(pile.outline.with_bite(:top, 2, 2).with_bite(:bottom, 2, 2))
+  expect rows(pile) == ["4 4 3 2", "4 4 2 1", "3 2 0 0", "2 1 0 0"]
+  expect pile.cubes == 32
+  expect not pile.remove(Stack { x: 1, y: 1 }) and not pile.add(Stack { x: 2, y: 2 })
+}
+
+test "a pin refuses the bite that would change its stack, and no other" {
+  var pile = small_pile()
+  pile.set_pin(Stack { x: 1, y: 1 }, true)
+  before = copy pile
+  expect not pile.reshape(pile.outline.with_bite(:top, 2, 2))
+  expect pile == before
+  expect pile.reshape(pile.outline.with_bite(:bottom, 2, 2))
+  expect pile.cubes == 31
+}
