@@ -16,6 +16,8 @@ pub data Stack { x: Place, y: Place }
 // The corners go clockwise.
 pub type Corner = top | upper_right | lower_right | bottom | lower_left | upper_left
 
+pub fn Corner.previous(self) -> Corner { Corner.all[(Int(self) + 5) % 6] }
+
 // How far a bite reaches along the side that leads to its corner, and along the one that leaves it.
 pub data Bite { before: Height = 0, after: Height = 0 }
 

@@ -43,7 +43,15 @@ pub fn Pile.sloped(outline: Outline) -> Pile {
 
 fn stack_at(at: Slot) -> Stack { Stack { x: at / longest_side, y: at % longest_side } }
 
-pub fn Pile.height(self, stack: Stack) -> Height { @heights[slot(stack)] }
+pub fn Pile.height(self, stack: Stack) -> Height {
+  claim @outline.least(stack) <= result <= @outline.most(stack)
+
+  @heights[slot(stack)]
+}
+
+pub proof fn stairs_descend(pile: Pile, back: Stack, front: Stack) {
+  claim if back.x <= front.x and back.y <= front.y { pile.height(back) >= pile.height(front) }
+}
 
 pub fn Pile.is_pinned(self, stack: Stack) -> Bool { @pins[slot(stack)] }
 
