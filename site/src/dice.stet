@@ -6,7 +6,7 @@ pub type Dice { state: u32 }
 // The state must never be zero, or it would stay there.
 pub fn Dice.new(seed: u32) -> Dice { Dice { state: (seed *% 2_654_435_761) | 1 } }
 
-pub fn Dice.below(edit self, limit: Int) -> Int {
+pub inline fn Dice.below(edit self, limit: Int) -> Int {
   require 1 <= limit <= 4096
   claim 0 <= result < limit
 

@@ -6,7 +6,7 @@ const stack_count = longest_side * longest_side
 
 type Slot = Int where 0 <= it < stack_count
 
-fn slot(stack: Stack) -> Slot { stack.x * longest_side + stack.y }
+inline fn slot(stack: Stack) -> Slot { stack.x * longest_side + stack.y }
 
 pub type Pile {
   pub readonly outline: Outline,
@@ -43,7 +43,7 @@ pub fn Pile.sloped(outline: Outline) -> Pile {
 
 fn stack_at(at: Slot) -> Stack { Stack { x: at / longest_side, y: at % longest_side } }
 
-pub fn Pile.height(self, stack: Stack) -> Height {
+pub inline fn Pile.height(self, stack: Stack) -> Height {
   claim @outline.least(stack) <= result <= @outline.most(stack)
 
   @heights[slot(stack)]
@@ -53,7 +53,7 @@ pub proof fn stairs_descend(pile: Pile, back: Stack, front: Stack) {
   claim if back.x <= front.x and back.y <= front.y { pile.height(back) >= pile.height(front) }
 }
 
-pub fn Pile.is_pinned(self, stack: Stack) -> Bool { @pins[slot(stack)] }
+pub inline fn Pile.is_pinned(self, stack: Stack) -> Bool { @pins[slot(stack)] }
 
 pub fn Pile.set_pin(edit self, stack: Stack, is_pinned: Bool) {
   claim @is_pinned(stack) == is_pinned
@@ -111,8 +111,8 @@ pub fn Pile.remove(edit self, stack: Stack) -> Bool {
 }
 
 // Whether two squares of the floor touch, along a side or at a corner.
-pub fn are_neighbors(a: Stack, b: Stack) -> Bool {
-  a != b and (a.x - b.x).abs() <= 1 and (a.y - b.y).abs() <= 1
+pub inline fn are_neighbors(a: Stack, b: Stack) -> Bool {
+  max((a.x - b.x).abs(), (a.y - b.y).abs()) == 1
 }
 
 // Moves the top cube of one stack to its neighbor, and returns false if that's refused.
@@ -158,7 +158,7 @@ pub fn Pile.reshape(edit self, outline: Outline) -> Bool {
 }
 
 // A new cube has to lean on the two stacks behind it, or on the walls.
-fn Pile.has_room_on(self, stack: Stack) -> Bool {
+inline fn Pile.has_room_on(self, stack: Stack) -> Bool {
   (x, y, height) = (stack.x, stack.y, @height(stack))
   (x == 0 or @height(Stack { x: x - 1, y }) > height)
     and (y == 0 or @height(Stack { x, y: y - 1 }) > height)
@@ -167,7 +167,7 @@ fn Pile.has_room_on(self, stack: Stack) -> Bool {
 }
 
 // A cube is loose if the two stacks in front don't lean on it.
-fn Pile.has_loose_cube_on(self, stack: Stack) -> Bool {
+pub inline fn Pile.has_loose_cube_on(self, stack: Stack) -> Bool {
   (x, y, height) = (stack.x, stack.y, @height(stack))
   (x == longest_side - 1 or @height(Stack { x: x + 1, y }) < height)
     and (y == longest_side - 1 or @height(Stack { x, y: y + 1 }) < height)

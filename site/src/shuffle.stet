@@ -15,11 +15,14 @@ pub fn shuffle(edit pile: Pile, edit dice: Dice, tries: Size) -> Size {
   side = pile.outline.side
   var moves = 0
   for _ in 0..tries {
-    from = Stack { x: dice.below(side), y: dice.below(side) }
+    // Most tries end at the first test, and asking it here is much quicker than a refused move.
+    (x, y) = (dice.below(side), dice.below(side))
+    if not pile.has_loose_cube_on(Stack { x, y }) { continue }
+
     way = dice.below(8)
-    x = Place.of(from.x + steps_x[way]) else continue
-    y = Place.of(from.y + steps_y[way]) else continue
-    if pile.move(from, Stack { x, y }) { moves += 1 }
+    to_x = Place.of(x + steps_x[way]) else continue
+    to_y = Place.of(y + steps_y[way]) else continue
+    if pile.move(Stack { x, y }, Stack { x: to_x, y: to_y }) { moves += 1 }
   }
 
   moves

@@ -1,0 +1,60 @@
+// The plane of the picture. A place in it is measured in the edges of tiles, from the middle of the
+// hexagon, with y running down. A lattice point is the same place as (u, v), which tiling.stet
+// uses.
+import shading { Camera2d, Vec2, floor, vec2 }
+import ./outline { Corner, Outline }
+import ./tiling { Coordinate, Triangle, reach }
+
+// The distance between two rows of the lattice.
+pub const row_gap: F32 = 0.8660254
+
+pub fn place_of(point: Vec2) -> Vec2 {
+  vec2((point.x - point.y) * row_gap, (point.x + point.y) / 2)
+}
+
+pub fn lattice_point(place: Vec2) -> Vec2 {
+  across = place.x / (2 * row_gap)
+  vec2(place.y + across, place.y - across)
+}
+
+// A list with a value for each vertex has this many rows, one for each v, and as many columns.
+pub const span = 2 * reach + 1
+
+pub fn for_each_vertex<T>(value: fn(Coordinate, Coordinate) -> T) -> List<T> {
+  List.filled_by(span * span, at => value(at % span - reach, at / span - reach))
+}
+
+// The camera that fits the hexagon in a picture, with a margin. `aspect` is its width over its
+// height.
+pub fn camera_for(side: Int, aspect: F32) -> Camera2d {
+  height = F32(side) * max(2.2, 1.92 / aspect)
+  size = vec2(height * aspect, height)
+  Camera2d { top_left: size * -0.5, size }
+}
+
+// An outline, in the form that shaders read.
+pub data Rim { side: F32, bites: [Vec2; 6] }
+
+pub fn Rim.of(outline: Outline) -> Rim {
+  var bites = [Vec2.zero(); 6]
+  for corner in Corner.all {
+    bite = outline.bite(corner)
+    bites[Int(corner)] = vec2(F32(bite.before), F32(bite.after))
+  }
+
+  Rim { side: F32(outline.side), bites }
+}
+
+// How far a place is inside the outline. It's negative outside.
+pub fn Rim.depth_at(self, place: Vec2) -> F32 {
+  point = lattice_point(place)
+  across = point.x - point.y
+  beyond = [-point.y, across, point.x, point.y, -across, -point.x]
+  var rows = @side
+  for k in 0..6 {
+    (from_next, from_previous) = (@side - beyond[k], @side - beyond[(k + 5) % 6])
+    rows = min(rows, min(from_next, max(from_next - @bites[k].x, from_previous - @bites[k].y)))
+  }
+
+  rows * row_gap
+}

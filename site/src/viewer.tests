@@ -1,0 +1,64 @@
+// Helpers for tests that look at the page. They work out where things should be for themselves, and
+// don't ask the code that draws them.
+import test_tabs { BrowserTab, TestColor, css, open_blank_tab, wait }
+
+// A tab, and the side of the pavement that it shows.
+pub data Viewer { tab: BrowserTab, side: Int = 36 }
+
+// The GPU is drawn in software, so it only draws when a test looks.
+pub fn Viewer.new() -> Viewer {
+  tab = open_blank_tab()
+  tab.add_gpu()
+  tab.resize(1000, 700)
+  tab.set_frame_rate(20)
+  tab.visit("/")
+  tab.set_gpu_drawing(false)
+  Viewer { tab }
+}
+
+pub fn Viewer.look(self) {
+  @tab.set_gpu_drawing(true)
+  wait(100ms)
+  @tab.set_gpu_drawing(false)
+}
+
+// The pixel that shows the point (x, y, z) of the room.
+pub fn Viewer.pixel_of(self, x: F64, y: F64, z: F64) -> (F64, F64) {
+  box = @tab.bounding_box(css("canvas"))
+  edge = box.height / 2.2 / F64(@side)
+  (box.width / 2.0 + (x - y) * 0.866 * edge, box.height / 2.0 + ((x + y) / 2.0 - z) * edge)
+}
+
+pub fn Viewer.color_at(self, x: F64, y: F64, z: F64) -> TestColor {
+  (across, down) = @pixel_of(x, y, z)
+  @tab.color_at(css("canvas"), across, down)
+}
+
+pub type Hue = dark | white | gold | red | blue
+
+pub fn hue_of(color: TestColor) -> Hue {
+  if max(color.r, max(color.g, color.b)) < 70 { return :dark }
+  if min(color.r, min(color.g, color.b)) > 215 { return :white }
+  if color.b > color.r { return :blue }
+  if color.g * 100 > color.r * 60 { :gold } else { :red }
+}
+
+pub fn Viewer.hue_at(self, x: F64, y: F64, z: F64) -> Hue { hue_of(@color_at(x, y, z)) }
+
+// The hues just inside the hexagon's corners, clockwise from the top.
+pub fn Viewer.corners(self) -> List<Hue> {
+  (side, near, far) = (F64(@side), 1.5, F64(@side) - 1.5)
+  [
+    @hue_at(near, near, side),
+    @hue_at(far, 0.0, far),
+    @hue_at(side, near, near),
+    @hue_at(far, far, 0.0),
+    @hue_at(near, side, near),
+    @hue_at(0.0, far, far),
+  ]
+}
+
+// The hues of twenty triangles in a column down the middle.
+pub fn Viewer.middle(self) -> List<Hue> {
+  List.filled_by(20, k => @hue_at(0.33, 0.0, F64(k) - 10.33))
+}
