@@ -1,22 +1,28 @@
-// The shuffle is far too quick to follow, so the picture takes a glimpse of the pile now and then.
+// The shuffle is far too quick to follow, so the picture takes a glimpse of the pile now and then,
+// and its stacks rise and sink from each glimpse to the next.
 import ./pile { Pile }
-import ./plane { for_each_vertex }
-import ./tiling { level }
 
-pub const seconds_apart: F32 = 0.4
+pub const seconds_apart: F32 = 0.5
 
-// `latest` is the level of each vertex, and `age` is the time since it was taken.
-pub type Glimpses { pub readonly latest: List<Int>, pub readonly count: Int = 0, age: F32 = 0 }
+// The last three glimpses. `progress` runs from 0 when the latest was taken to 1 when the next is
+// due.
+pub type Glimpses {
+  pub readonly older: Pile,
+  pub readonly previous: Pile,
+  pub readonly latest: Pile,
+  pub readonly count: Int = 0,
+  pub readonly progress: F32 = 0,
+}
 
-pub fn Glimpses.new(pile: Pile) -> Glimpses { Glimpses { latest: levels_of(pile) } }
-
-fn levels_of(pile: Pile) -> List<Int> { for_each_vertex((u, v) => level(pile, u, v)) }
+pub fn Glimpses.new(pile: Pile) -> Glimpses {
+  Glimpses { older: pile, previous: pile, latest: pile }
+}
 
 pub fn Glimpses.step(edit self, pile: Pile, seconds: F32) {
-  @age += seconds
-  if @age < seconds_apart { return }
+  @progress += seconds / seconds_apart
+  if @progress < 1 { return }
 
-  @age -= seconds_apart
-  @latest = levels_of(pile)
+  @older = replace(edit @previous, replace(edit @latest, pile))
   @count += 1
+  @progress -= 1
 }

@@ -1,20 +1,18 @@
 // Draws the world. All that's kept on the GPU is here.
 import browser
-import gpu
 import graphics { Frame, Grid }
 import shading { Rgb, Vec2, black, smoothstep, srgb, vec2 }
 import ./glaze { Palette }
-import ./plane { Rim, camera_for, lattice_point, span }
-import ./surface { Spot, sight_at }
+import ./plane { Rim, camera_for, lattice_point }
+import ./spots { Spot, Spots }
+import ./surface { sight_at }
 import ./world { World }
 
 const night = srgb(0x0b1020)
 
-pub type Scene { levels: Grid<F32>, spots: Grid<Spot>, glimpse_count: Int = -1 }
+pub type Scene { spots: Spots, glimpse_count: Int = -1 }
 
-pub fn Scene.new() -> Scene {
-  Scene { levels: Grid.filled(span, span, F32(0)), spots: Grid.filled(span, span, Spot {}) }
-}
+pub fn Scene.new() -> Scene { Scene { spots: Spots() } }
 
 pub fn Scene.draw(edit self, world: World, canvas: HTMLCanvasElement) {
   @follow(world)
@@ -28,7 +26,7 @@ pub fn Scene.draw(edit self, world: World, canvas: HTMLCanvasElement) {
       depth = rim.depth_at(place)
       if depth < -pixel_size { return night }
       night.mix(
-        tiles_at(@spots, glaze.harbor, place, rim.side, pixel_size),
+        tiles_at(@spots.grid, glaze.harbor, place, rim.side, pixel_size),
         smoothstep(-pixel_size, pixel_size, depth),
       )
     })
@@ -36,19 +34,12 @@ pub fn Scene.draw(edit self, world: World, canvas: HTMLCanvasElement) {
 }
 
 fn Scene.follow(edit self, world: World) {
-  if @glimpse_count == world.glimpses.count { return }
-  @glimpse_count = world.glimpses.count
-  @levels.cells = gpu.Buffer.of(world.glimpses.latest.map(level => F32(level)))
-  @spots.update((x, y, edit spot) => {
-    level = @levels.at(x, y)
-    around = @levels.at(x - 1, y)
-      + @levels.at(x + 1, y)
-      + @levels.at(x, y - 1)
-      + @levels.at(x, y + 1)
-      + @levels.at(x - 1, y - 1)
-      + @levels.at(x + 1, y + 1)
-    spot = Spot { level, relief: level * 2 - around / 3 }
-  })
+  if @glimpse_count != world.glimpses.count {
+    @glimpse_count = world.glimpses.count
+    @spots.load(world.glimpses)
+  }
+
+  @spots.animate(world.glimpses.progress, world.time)
 }
 
 // Three samples in each pixel smooth the edges of the tiles.

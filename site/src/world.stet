@@ -7,7 +7,12 @@ import ./shuffle { shuffle }
 
 const tries_per_stack_per_second: F32 = 2500
 
-pub type World { pub readonly pile: Pile, pub readonly glimpses: Glimpses, dice: Dice }
+pub type World {
+  pub readonly pile: Pile,
+  pub readonly glimpses: Glimpses,
+  pub readonly time: F32 = 0,
+  dice: Dice,
+}
 
 pub fn World.new(side: Side, seed: u32) -> World {
   pile = Pile.sloped(Outline.hexagon(side))
@@ -15,6 +20,7 @@ pub fn World.new(side: Side, seed: u32) -> World {
 }
 
 pub fn World.step(edit self, seconds: F32) {
+  @time += seconds
   side = @pile.outline.side
   tries = (tries_per_stack_per_second * F32(side * side) * seconds).to_int_clamped(0, 1_000_000)
   _ = shuffle(edit @pile, edit @dice, tries)

@@ -1,0 +1,81 @@
+// What the picture knows of each vertex of the lattice. It's worked out on the GPU in every frame.
+import gpu
+import graphics { Grid }
+import shading { Vec2, mix, noise, saturate, smoothstep, vec2 }
+import ./glimpses { Glimpses }
+import ./outline { Stack, longest_side }
+import ./plane { span }
+import ./tiling { reach }
+
+// `level` is tiling.level, except that 3.5 means three whole cubes and the lower half of a fourth.
+// `relief` is above 0 where the pile juts out, and below 0 in a hollow.
+pub data Spot { level: F32 = 0, relief: F32 = 0 }
+
+// A stack's heights in the last three glimpses, and the one that it's drawn with.
+data Column { older: F32 = 0, previous: F32 = 0, latest: F32 = 0, shown: F32 = 0 }
+
+pub type Spots { columns: Grid<Column>, levels: Grid<F32>, pub readonly grid: Grid<Spot> }
+
+pub fn Spots.new() -> Spots {
+  Spots {
+    columns: Grid.filled(longest_side, longest_side, Column {}),
+    levels: Grid.filled(span, span, F32(0)),
+    grid: Grid.filled(span, span, Spot {}),
+  }
+}
+
+pub fn Spots.load(edit self, glimpses: Glimpses) {
+  columns = List.filled_by(longest_side * longest_side, at => {
+    stack = Stack { x: at % longest_side, y: at / longest_side }
+    Column {
+      older: F32(glimpses.older.height(stack)),
+      previous: F32(glimpses.previous.height(stack)),
+      latest: F32(glimpses.latest.height(stack)),
+    }
+  })
+
+  @columns.cells = gpu.Buffer.of(columns)
+}
+
+// Each part of the floor runs late by its own amount, so the changes roll across it in waves.
+pub fn Spots.animate(edit self, progress: F32, time: F32) {
+  drift = vec2((time * 0.2).sin(), (time * 0.2).cos()) * 1.5
+  @columns.update((x, y, edit column) => {
+    delay = noise(vec2(F32(x), F32(y)) * 0.13 + drift)
+    column.shown = column.height_at(progress - delay)
+  })
+
+  @levels.update((x, y, edit level) => { level = level_behind(@columns, x - reach, y - reach) })
+  @grid.update((x, y, edit spot) => {
+    level = @levels.at(x, y)
+    spot = Spot { level, relief: (level - mean_around(@levels, x, y)) * 2 }
+  })
+}
+
+// `time` runs from -1 at the previous glimpse to 1 at the next one.
+fn Column.height_at(self, time: F32) -> F32 {
+  if time < 0 { return mix(@older, @previous, smoothstep(-1, -0.5, time)) }
+  mix(@previous, @latest, smoothstep(0, 0.5, time))
+}
+
+fn level_behind(columns: Grid<Column>, u: Int, v: Int) -> F32 {
+  (first, last) = (max(0, -min(u, v)), longest_side - max(u, v))
+  for z in first..last {
+    filled = saturate(columns.at(u + z, v + z).shown - F32(z))
+    if filled < 1 { return F32(z) + filled }
+  }
+
+  F32(max(first, last))
+}
+
+fn mean_around(levels: Grid<F32>, x: Int, y: Int) -> F32 {
+  behind = levels.at(x - 1, y) + levels.at(x, y - 1) + levels.at(x - 1, y - 1)
+  ahead = levels.at(x + 1, y) + levels.at(x, y + 1) + levels.at(x + 1, y + 1)
+  (behind + ahead) / 6
+}
+
+pub fn spot_at(spots: Grid<Spot>, vertex: Vec2) -> Spot {
+  spots.at(index_of(vertex.x), index_of(vertex.y))
+}
+
+fn index_of(coordinate: F32) -> Int { (coordinate + F32(reach) + 0.5).to_int_clamped(0, span - 1) }
