@@ -22,3 +22,15 @@ test "the corners keep their colors around a middle that keeps changing" {
 test "a browser that has no GPU is told so" {
   expect open_tab("/").is_visible("This page needs WebGPU.")
 }
+
+test "a white thread comes in from the corner, and stops where the tiles move" {
+  set_time_limit(120s)
+  viewer = Viewer()
+  wait(600ms)
+  viewer.look()
+  expect (viewer.thread_height() else 0.0) > 32.0
+
+  wait(6s)
+  viewer.look()
+  expect 25.0 < (viewer.thread_height() else 0.0) < 32.0
+}

@@ -18,11 +18,13 @@ pub fn Glimpses.new(pile: Pile) -> Glimpses {
   Glimpses { older: pile, previous: pile, latest: pile }
 }
 
-pub fn Glimpses.step(edit self, pile: Pile, seconds: F32) {
+// Returns true if it was time for another glimpse.
+pub fn Glimpses.step(edit self, pile: Pile, seconds: F32) -> ignorable Bool {
   @progress += seconds / seconds_apart
-  if @progress < 1 { return }
+  if @progress < 1 { return false }
 
   @older = replace(edit @previous, replace(edit @latest, pile))
   @count += 1
   @progress -= 1
+  true
 }

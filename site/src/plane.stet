@@ -20,6 +20,8 @@ pub fn lattice_point(place: Vec2) -> Vec2 {
 // A list with a value for each vertex has this many rows, one for each v, and as many columns.
 pub const span = 2 * reach + 1
 
+pub fn slot_of(u: Coordinate, v: Coordinate) -> Int { (v + reach) * span + u + reach }
+
 pub fn for_each_vertex<T>(value: fn(Coordinate, Coordinate) -> T) -> List<T> {
   List.filled_by(span * span, at => value(at % span - reach, at / span - reach))
 }

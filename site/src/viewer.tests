@@ -62,3 +62,9 @@ pub fn Viewer.corners(self) -> List<Hue> {
 pub fn Viewer.middle(self) -> List<Hue> {
   List.filled_by(20, k => @hue_at(0.33, 0.0, F64(k) - 10.33))
 }
+
+// How far the boundary's white thread is from the middle, on the way up to the top corner.
+pub fn Viewer.thread_height(self) -> F64? {
+  heights = List.filled_by(120, k => F64(@side) * (1.0 - F64(k) / 240.0))
+  heights.first_where(z => @hue_at(0.0, 0.0, z) == :white)
+}

@@ -1,0 +1,46 @@
+import ./dice { Dice }
+import ./outline { Outline, Stack }
+import ./shuffle { shuffle }
+
+fn Frost.is_frozen(self, u: Int, v: Int) -> Bool { @latest[slot_of(u, v)] < freezing_point }
+
+fn watch(edit pile: Pile) -> Frost {
+  var frost = Frost(pile), dice = Dice(1)
+  for _ in 0..20 {
+    _ = shuffle(edit pile, edit dice, 30_000)
+    frost.observe(pile, 50)
+  }
+
+  frost
+}
+
+test "shuffling freezes the six corners, and not the middle" {
+  var pile = Pile.sloped(Outline.hexagon(24))
+  frost = watch(edit pile)
+  corners = [(-22, -22), (0, -22), (22, 0), (22, 22), (0, 22), (-22, 0)]
+  expect corners.all(((u, v)) => frost.is_frozen(u, v))
+  expect corners.all(((u, v)) => not frost.is_frozen(u / 2, v / 2))
+  expect 10 <= frost.frozen_percent <= 40
+}
+
+test "a patch of pins makes a frozen island" {
+  var pile = Pile.sloped(Outline.hexagon(24))
+  for x in 9..15 {
+    for y in 9..15 { pile.set_pin(Stack { x, y }, true) }
+  }
+
+  frost = watch(edit pile)
+  expect frost.is_frozen(0, 0) and not frost.is_frozen(13, 0)
+}
+
+test "a pile that can't move freezes all over, but one that's only paused doesn't" {
+  pile = Pile.sloped(Outline.hexagon(12))
+  var stuck = Frost(pile), paused = Frost(pile)
+  for _ in 0..20 {
+    stuck.observe(pile, 50)
+    paused.observe(pile, 0)
+  }
+
+  expect stuck.frozen_percent == 100
+  expect paused.frozen_percent < 5
+}
