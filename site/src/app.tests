@@ -34,3 +34,15 @@ test "a white thread comes in from the corner, and stops where the tiles move" {
   viewer.look()
   expect 25.0 < (viewer.thread_height() else 0.0) < 32.0
 }
+
+test "the boundary leaves pale rings in the frozen corners" {
+  set_time_limit(120s)
+  viewer = Viewer()
+  wait(7s)
+  viewer.look()
+
+  // This goes in from the tip of the blue corner, which has hardly any red of its own.
+  reds = List.filled_by(40, k => viewer.color_at(0.0, 35.6 - F64(k) * 0.08, 35.6 - F64(k) * 0.08).r)
+  expect reds.count(red => red < 50) > 20
+  expect reds.any(red => 110 < red < 215)
+}

@@ -1,9 +1,9 @@
 // The boundary between the tiles that move and those that stay still, as the GPU draws it.
 import gpu
 import graphics { Grid }
-import shading { Rgb, Vec2, exp, mix, smoothstep, srgb, vec2 }
+import shading { Rgb, Vec2, exp, mix, rgb, smoothstep, vec2, white }
 import ./frost { Frost, freezing_point }
-import ./plane { lattice_point, place_of, row_gap, span }
+import ./plane { lattice_point, row_gap, span }
 import ./tiling { reach }
 
 // `warmth` is measured from the freezing point, and `slope` is how much it changes over one tile.
@@ -51,16 +51,10 @@ pub fn climate_at(climates: Grid<Climate>, place: Vec2) -> Climate {
 // About how many tiles away the boundary is. It's negative on the frozen side.
 pub fn Climate.distance(self) -> F32 { @warmth / max(@slope, 0.02) }
 
-const thread = srgb(0xffffff)
-const halo = srgb(0x7fe8ff)
-
-// Lays the boundary over a color, as a bright thread with a shadow that lifts it off the tiles.
+// Lays the boundary over a color, as a white thread with a shadow that lifts it off the tiles.
 // `width` is the thread's, in the edges of tiles.
 pub fn with_thread(color: Rgb, climate: Climate, width: F32) -> Rgb {
-  distance = climate.distance() / width
-  shaded = color * (1 - 0.7 * exp(-distance * distance / 9))
-  (shaded + halo * (0.3 * exp(-distance.abs() / 2.5))).mix(
-    thread,
-    smoothstep(0.9, 0.3, distance.abs()),
-  )
+  distance = climate.distance().abs() / width
+  shadow = rgb(0.75, 0.8, 0.55) * exp(-distance * distance / 5)
+  (color * (white - shadow)).mix(white, smoothstep(1.1, 0.4, distance))
 }

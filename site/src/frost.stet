@@ -12,12 +12,14 @@ const warming: F32 = 0.45
 const cooling: F32 = 0.12
 
 // `latest` is `warmth` after a blur, which rounds its edge, and `previous` is what that was before.
+// `age` counts the observations at which anything was going on.
 pub type Frost {
   levels: List<Int>,
   warmth: List<F32>,
   pub readonly previous: List<F32>,
   pub readonly latest: List<F32>,
   pub readonly frozen_percent: Int = 0,
+  pub readonly age: Int = 0,
 }
 
 // Nothing has been seen to stay still yet. The tips start coolest, so the frost creeps in from
@@ -42,6 +44,7 @@ pub fn Frost.observe(edit self, pile: Pile, sweeps: F32) {
     warmth = min(1, warmth * kept + (if levels[at] == @levels[at] { 0 } else { warming }))
   }
 
+  if sweeps > 0 or levels != @levels { @age += 1 }
   @levels = levels
   @previous = replace(edit @latest, blurred(@warmth, 1 + pile.outline.side / 16))
   @frozen_percent = @percent_frozen_in(pile)

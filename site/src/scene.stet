@@ -1,19 +1,29 @@
 // Draws the world. All that's kept on the GPU is here.
 import browser
 import graphics { Frame, Grid }
-import shading { Rgb, Vec2, black, exp, smoothstep, srgb, vec2 }
+import shading { Rgb, Vec2, black, smoothstep, vec2 }
+import ./backdrop { backdrop_at, night }
 import ./frontier { Frontier, climate_at, with_thread }
 import ./glaze { Paint }
 import ./plane { Rim, camera_for, lattice_point }
+import ./rings { Rings, with_rings }
 import ./spots { Spot, Spots }
 import ./surface { sight_at }
 import ./world { World }
 
-const night = srgb(0x0b1020)
+const glimpses_per_ring = 4
 
-pub type Scene { spots: Spots, frontier: Frontier, glimpse_count: Int = -1 }
+pub type Scene {
+  spots: Spots,
+  frontier: Frontier,
+  rings: Rings,
+  glimpse_count: Int = -1,
+  ring_count: Int = 0,
+}
 
-pub fn Scene.new() -> Scene { Scene { spots: Spots(), frontier: Frontier() } }
+pub fn Scene.new() -> Scene {
+  Scene { spots: Spots(), frontier: Frontier(), rings: Rings() }
+}
 
 pub fn Scene.draw(edit self, world: World, canvas: HTMLCanvasElement) {
   @follow(world)
@@ -32,11 +42,13 @@ pub fn Scene.draw(edit self, world: World, canvas: HTMLCanvasElement) {
     pass.fill(pixel => {
       place = pixel.position_2d()
       coverage = smoothstep(-paint.pixel, paint.pixel, rim.depth_at(place))
-      if coverage == 0 { return night }
+      backdrop = backdrop_at(place, rim, paint.pixel)
+      if coverage == 0 { return backdrop }
 
       climate = climate_at(@frontier.climates, place)
       tiles = tiles_at(@spots.grid, paint, place, smoothstep(0.1, -0.1, climate.warmth))
-      night.mix(with_thread(tiles, climate, max(rim.side / 200, paint.pixel * 1.5)), coverage)
+      traced = with_rings(tiles, @rings.ink, place, rim.side)
+      backdrop.mix(with_thread(traced, climate, max(rim.side / 200, paint.pixel * 1.5)), coverage)
     })
   })
 }
@@ -50,6 +62,10 @@ fn Scene.follow(edit self, world: World) {
 
   @spots.animate(world.glimpses.progress, world.time)
   @frontier.animate(world.glimpses.progress)
+  if @ring_count != world.frost.age / glimpses_per_ring {
+    @ring_count = world.frost.age / glimpses_per_ring
+    @rings.add(@frontier.climates, F32(world.pile.outline.side))
+  }
 }
 
 // Three samples in each pixel smooth the edges of the tiles.

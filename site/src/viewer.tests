@@ -37,7 +37,7 @@ pub fn Viewer.color_at(self, x: F64, y: F64, z: F64) -> TestColor {
 pub type Hue = dark | white | gold | red | blue
 
 pub fn hue_of(color: TestColor) -> Hue {
-  if max(color.r, max(color.g, color.b)) < 70 { return :dark }
+  if max(color.r, max(color.g, color.b)) < 95 { return :dark }
   if min(color.r, min(color.g, color.b)) > 215 { return :white }
   if color.b > color.r { return :blue }
   if color.g * 100 > color.r * 60 { :gold } else { :red }
