@@ -2,12 +2,12 @@
 import browser
 import gpu
 import graphics
+import ./panel { Panel }
 import ./scene { Scene }
-import ./world { World }
+import ./session
 
 var screen: HTMLCanvasElement? = none
 var has_gpu: Bool? = none
-var world = World(36, 1)
 
 // A browser may take its GPU away, as after a long sleep, and then have none for a while.
 task find_gpu {
@@ -24,26 +24,30 @@ task find_gpu {
 
 task play {
   run while @has_gpu == true and @screen is some(canvas)
+  restart on session.starts
 
   var scene = Scene(), last_frame = await Window.next_frame()
   loop {
     now = await Window.next_frame()
 
     // A hidden tab gets no frames, and a slow device mustn't fall ever further behind.
-    @world.step(F32(min(now - last_frame, 50.0) / 1000.0))
+    session.advance(F32((now - last_frame).clamp(0.0, 50.0) / 1000.0))
     last_frame = now
     graphics.resize_to_display(canvas, most_pixels: 3_000_000)
-    scene.draw(@world, canvas)
+    scene.draw(session.world, session.shows_boundary, canvas)
   }
 }
 
 view Page() {
-  <main>
-    <canvas
-      role="img"
-      aria-label="A pavement of diamond tiles"
-      on.mount={@screen = element}
-    ></canvas>
-    if @has_gpu == false { <p>"This page needs WebGPU."</p> }
+  <main class="dark">
+    <Panel/>
+    <div class="stage">
+      <canvas
+        role="img"
+        aria-label="A pavement of diamond tiles"
+        on.mount={@screen = element}
+      ></canvas>
+      if @has_gpu == false { <p>"This page needs WebGPU."</p> }
+    </div>
   </main>
 }

@@ -46,3 +46,31 @@ test "the boundary leaves pale rings in the frozen corners" {
   expect reds.count(red => red < 50) > 20
   expect reds.any(red => 110 < red < 215)
 }
+
+test "after shuffling, the picture and the panel both still have every cube" {
+  set_time_limit(120s)
+  viewer = Viewer.small()
+  viewer.tab.click("Boundary")
+  wait(5s)
+  viewer.settle()
+  expect viewer.figure("moves") > 100_000 and 5 < viewer.figure("frozen") < 40
+  expect viewer.figure("cubes") == 864
+  expect viewer.count_cubes() == 864
+  expect viewer.thread_height() is none
+}
+
+test "a still pavement stays as it is, even if the GPU is lost for a while" {
+  set_time_limit(120s)
+  viewer = Viewer.small()
+  wait(1s)
+  viewer.settle()
+  (before, moves) = (viewer.middle(), viewer.figure("moves"))
+  viewer.tab.lose_gpu(missing_for: 1s)
+  wait(5s)
+  viewer.look()
+  expect viewer.middle() == before and viewer.figure("moves") == moves
+
+  viewer.tab.click("Drip")
+  wait(2s)
+  expect moves < viewer.figure("moves") < moves + 60
+}

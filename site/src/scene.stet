@@ -25,7 +25,7 @@ pub fn Scene.new() -> Scene {
   Scene { spots: Spots(), frontier: Frontier(), rings: Rings() }
 }
 
-pub fn Scene.draw(edit self, world: World, canvas: HTMLCanvasElement) {
+pub fn Scene.draw(edit self, world: World, shows_boundary: Bool, canvas: HTMLCanvasElement) {
   @follow(world)
   frame = Frame.new(canvas)
   camera = camera_for(world.pile.outline.side, F32(frame.width) / F32(frame.height))
@@ -47,6 +47,8 @@ pub fn Scene.draw(edit self, world: World, canvas: HTMLCanvasElement) {
 
       climate = climate_at(@frontier.climates, place)
       tiles = tiles_at(@spots.grid, paint, place, smoothstep(0.1, -0.1, climate.warmth))
+      if not shows_boundary { return backdrop.mix(tiles, coverage) }
+
       traced = with_rings(tiles, @rings.ink, place, rim.side)
       backdrop.mix(with_thread(traced, climate, max(rim.side / 200, paint.pixel * 1.5)), coverage)
     })

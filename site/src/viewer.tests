@@ -16,6 +16,25 @@ pub fn Viewer.new() -> Viewer {
   Viewer { tab }
 }
 
+// The smallest pavement has big tiles, and is quick to shuffle.
+pub fn Viewer.small() -> Viewer {
+  tab = Viewer().tab
+  tab.click("Start over with a side of 12")
+  Viewer { tab, side: 12 }
+}
+
+// Stops the shuffling, and looks once the picture has caught up.
+pub fn Viewer.settle(self) {
+  @tab.click("Still")
+  wait(1600ms)
+  @look()
+}
+
+pub fn Viewer.figure(self, name: Str) -> Int {
+  shown = @tab.texts(css("#{name}")).join("")
+  shown.replace(",", "").replace("%", "").to_int() else panic("not a number")
+}
+
 pub fn Viewer.look(self) {
   @tab.set_gpu_drawing(true)
   wait(100ms)
@@ -67,4 +86,18 @@ pub fn Viewer.middle(self) -> List<Hue> {
 pub fn Viewer.thread_height(self) -> F64? {
   heights = List.filled_by(120, k => F64(@side) * (1.0 - F64(k) / 240.0))
   heights.first_where(z => @hue_at(0.0, 0.0, z) == :white)
+}
+
+// Counts the cubes of a whole hexagon from its picture alone. Each cube lifts one gold tile by one
+// step, so this adds up how far the gold tiles are above where they'd lie on the bare floor.
+pub fn Viewer.count_cubes(self) -> Int {
+  var tops = 0, rows = 0
+  for u in -@side..@side {
+    for v in max(-@side, u - @side + 1)..min(@side, u + @side + 1) {
+      if @hue_at(F64(u) + 0.67, F64(v) + 0.33, 0.0) == :gold { (tops, rows) = (tops + 1, rows + u) }
+    }
+  }
+
+  expect tops == @side * @side
+  @side * @side * (@side - 1) / 2 - rows
 }

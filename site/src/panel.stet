@@ -1,0 +1,70 @@
+// The counts and the controls, beside the pavement.
+import ./pace { Pace }
+import ./session
+
+pub view Panel() {
+  <aside>
+    <header>
+      <h1>"The Frozen Corners"</h1>
+      <p>
+        "Cubes hop at random between neighboring stacks. Nothing holds the corners still, and yet they freeze."
+      </p>
+    </header>
+    <Counts/>
+    <Choices label="Shuffle">
+      for pace in Pace.all {
+        <button aria-pressed={session.pace == pace} on.click={session.set_pace(pace)}>
+          {pace.label}
+        </button>
+      }
+    </Choices>
+    <Choices label="Start over">
+      for side in session.sides {
+        <button
+          aria-label="Start over with a side of {side}"
+          aria-pressed={session.side == side}
+          on.click={session.start_over(side)}
+        >
+          "{side}"
+        </button>
+      }
+    </Choices>
+    <footer>
+      <label>
+        <input
+          type="checkbox"
+          role="switch"
+          checked={session.shows_boundary}
+          on.change={session.toggle_boundary()}
+        />
+        "Boundary"
+      </label>
+    </footer>
+  </aside>
+}
+
+view Counts() {
+  <dl>
+    <div><dt>"Cubes"</dt><dd id="cubes">{session.world.pile.cubes.with_commas()}</dd></div>
+    <div><dt>"Frozen"</dt><dd id="frozen">"{session.world.frost.frozen_percent}%"</dd></div>
+    <div><dt>"Moves"</dt><dd id="moves">{in_brief(session.world.moves)}</dd></div>
+  </dl>
+}
+
+fn in_brief(count: Int) -> Text {
+  if count < 1_000_000 { return count.with_commas() }
+  if count < 1_000_000_000 {
+    "{(F64(count) / 1e6).to_fixed(1)}M"
+  } else {
+    "{(F64(count) / 1e9).to_fixed(2)}B"
+  }
+}
+
+expect [999_999, 12_340_000, 2_500_000_000].map(in_brief) == ["999,999", "12.3M", "2.50B"]
+
+view Choices(label: Str, children: view()) {
+  <section>
+    <h2>{label}</h2>
+    <div class="segmented" role="group" aria-label={label}>children()</div>
+  </section>
+}
