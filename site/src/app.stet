@@ -2,6 +2,7 @@
 import browser
 import gpu
 import graphics
+import widgets/toasts
 import ./panel { Panel }
 import ./scene { Scene }
 import ./session
@@ -38,6 +39,12 @@ task play {
   }
 }
 
+task explain_refusals {
+  run while session.hand.refusal is some(refusal)
+
+  toasts.show(refusal.message, duration: 3s)
+}
+
 view Page() {
   <main class="dark">
     <Panel/>
@@ -46,8 +53,14 @@ view Page() {
         role="img"
         aria-label="A pavement of diamond tiles"
         on.mount={@screen = element}
+        on.pointerdown={session.press(event)}
+        on.pointermove={session.point(event)}
+        on.pointerup={session.release()}
+        on.pointercancel={session.leave()}
+        on.pointerleave={session.leave()}
       ></canvas>
       if @has_gpu == false { <p>"This page needs WebGPU."</p> }
     </div>
+    <toasts.ToastList/>
   </main>
 }

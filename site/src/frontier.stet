@@ -49,7 +49,7 @@ pub fn climate_at(climates: Grid<Climate>, place: Vec2) -> Climate {
 }
 
 // About how many tiles away the boundary is. It's negative on the frozen side.
-pub fn Climate.distance(self) -> F32 { @warmth / max(@slope, 0.02) }
+pub fn Climate.distance(self) -> F32 { @warmth / max(@slope, 0.0001) }
 
 // Lays the boundary over a color, as a white thread with a shadow that lifts it off the tiles.
 // `width` is the thread's, in the edges of tiles.

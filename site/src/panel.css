@@ -12,6 +12,8 @@ aside {
 h1 { margin: 0 0 0.35rem; font-size: 1.65rem; font-weight: 500; color: var(--brass); }
 p { margin: 0; font-size: 0.82rem; line-height: 1.45; color: var(--dim); }
 
+section p { margin-top: 0.35rem; }
+
 h2, dt {
   margin: 0 0 0.3rem;
   font: 600 0.68rem var(--font-sans);

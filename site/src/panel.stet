@@ -1,4 +1,5 @@
 // The counts and the controls, beside the pavement.
+import ./hand { Tool }
 import ./pace { Pace }
 import ./session
 
@@ -11,6 +12,13 @@ pub view Panel() {
       </p>
     </header>
     <Counts/>
+    <Choices label="Hand" hint={session.tool.hint}>
+      for tool in Tool.all {
+        <button aria-pressed={session.tool == tool} on.click={session.set_tool(tool)}>
+          {tool.label}
+        </button>
+      }
+    </Choices>
     <Choices label="Shuffle">
       for pace in Pace.all {
         <button aria-pressed={session.pace == pace} on.click={session.set_pace(pace)}>
@@ -62,9 +70,10 @@ fn in_brief(count: Int) -> Text {
 
 expect [999_999, 12_340_000, 2_500_000_000].map(in_brief) == ["999,999", "12.3M", "2.50B"]
 
-view Choices(label: Str, children: view()) {
+view Choices(label: Str, hint: Str? = none, children: view()) {
   <section>
     <h2>{label}</h2>
     <div class="segmented" role="group" aria-label={label}>children()</div>
+    if hint is some(text) { <p>{text}</p> }
   </section>
 }

@@ -158,7 +158,7 @@ pub fn Pile.reshape(edit self, outline: Outline) -> Bool {
 }
 
 // A new cube has to lean on the two stacks behind it, or on the walls.
-inline fn Pile.has_room_on(self, stack: Stack) -> Bool {
+pub inline fn Pile.has_room_on(self, stack: Stack) -> Bool {
   (x, y, height) = (stack.x, stack.y, @height(stack))
   (x == 0 or @height(Stack { x: x - 1, y }) > height)
     and (y == 0 or @height(Stack { x, y: y - 1 }) > height)

@@ -2,7 +2,7 @@
 // hexagon, with y running down. A lattice point is the same place as (u, v), which tiling.stet
 // uses.
 import shading { Camera2d, Vec2, floor, vec2 }
-import ./outline { Corner, Outline }
+import ./outline { Corner, Outline, Stack }
 import ./tiling { Coordinate, Triangle, reach }
 
 // The distance between two rows of the lattice.
@@ -10,6 +10,11 @@ pub const row_gap: F32 = 0.8660254
 
 pub fn place_of(point: Vec2) -> Vec2 {
   vec2((point.x - point.y) * row_gap, (point.x + point.y) / 2)
+}
+
+// The middle of the top of a stack.
+pub fn top_of(stack: Stack, height: Int) -> Vec2 {
+  place_of(vec2(F32(stack.x - height), F32(stack.y - height)) + 0.5)
 }
 
 pub fn lattice_point(place: Vec2) -> Vec2 {

@@ -1,5 +1,6 @@
 // Draws the world. All that's kept on the GPU is here.
 import browser
+import gpu
 import graphics { Frame, Grid }
 import shading { Rgb, Vec2, black, smoothstep, vec2 }
 import ./backdrop { backdrop_at, night }
@@ -52,6 +53,13 @@ pub fn Scene.draw(edit self, world: World, shows_boundary: Bool, canvas: HTMLCan
       traced = with_rings(tiles, @rings.ink, place, rim.side)
       backdrop.mix(with_thread(traced, climate, max(rim.side / 200, paint.pixel * 1.5)), coverage)
     })
+
+    pass.draw_quads(
+      gpu.Buffer.of(world.flights),
+      :alpha,
+      flight => flight.quad(),
+      (pixel, flight) => flight.color_at(pixel.uv, paint.palette),
+    )
   })
 }
 

@@ -1,11 +1,16 @@
 // The world that's on show, and what the viewer has chosen.
+import shading { Vec2, vec2 }
+import ./hand { Hand, Tool }
 import ./outline { Outline, Side }
 import ./pace { Pace }
+import ./plane { camera_for }
 import ./world { World }
 
 pub const sides: List<Side> = [12, 24, 36, 48]
 
 pub var world = World(Outline.hexagon(36), new_seed())
+pub var hand = Hand()
+pub var tool = Tool.pour
 pub var pace = Pace.boil
 pub var shows_boundary = true
 
@@ -18,11 +23,33 @@ fn new_seed() -> u32 { u32.wrap(Random.below(1_000_000_000)) }
 
 pub fn start_over(new_side: Side) {
   @world = World(Outline.hexagon(new_side), new_seed())
+  @hand.leave()
   @starts += 1
 }
+
+pub fn set_tool(chosen: Tool) { @tool = chosen }
 
 pub fn set_pace(chosen: Pace) { @pace = chosen }
 
 pub fn toggle_boundary() { @shows_boundary = not @shows_boundary }
 
-pub fn advance(seconds: F32) { @world.step(seconds, @pace) }
+pub fn advance(seconds: F32) {
+  @hand.hold(edit @world, seconds)
+  @world.step(seconds, @pace)
+}
+
+fn place_under(event: PointerEvent) -> Vec2 {
+  size = vec2(F32(max(event.width, 1.0)), F32(max(event.height, 1.0)))
+  camera = camera_for(@side, size.x / size.y)
+  camera.top_left + vec2(F32(event.x), F32(event.y)) / size * camera.size
+}
+
+pub fn press(event: PointerEvent) {
+  if event.button == 0 { @hand.press(edit @world, place_under(event), @tool) }
+}
+
+pub fn point(event: PointerEvent) { @hand.move_to(place_under(event)) }
+
+pub fn release() { @hand.release() }
+
+pub fn leave() { @hand.leave() }

@@ -48,6 +48,18 @@ pub fn Viewer.pixel_of(self, x: F64, y: F64, z: F64) -> (F64, F64) {
   (box.width / 2.0 + (x - y) * 0.866 * edge, box.height / 2.0 + ((x + y) / 2.0 - z) * edge)
 }
 
+pub fn Viewer.point_at(self, x: F64, y: F64, z: F64) {
+  (across, down) = @pixel_of(x, y, z)
+  @tab.point_at(css("canvas"), across, down)
+}
+
+pub fn Viewer.hold_at(self, x: F64, y: F64, z: F64, time: Duration) {
+  @point_at(x, y, z)
+  @tab.pointer_down()
+  wait(time)
+  @tab.pointer_up()
+}
+
 pub fn Viewer.color_at(self, x: F64, y: F64, z: F64) -> TestColor {
   (across, down) = @pixel_of(x, y, z)
   @tab.color_at(css("canvas"), across, down)

@@ -1,0 +1,50 @@
+// What the viewer's pointer does to the world.
+import shading { Vec2, mix, saturate }
+import ./pouring { Flow }
+import ./world { Refusal, World }
+
+pub table Tool | label: Str | hint: Str {
+  pour         | "Pour"     | "Hold on the pavement to pour cubes in."
+  scoop        | "Scoop"    | "Hold on the pavement to scoop cubes out."
+}
+
+type Grip = open | flowing(Flow)
+
+// `place` is none while the pointer is elsewhere. `refusal` is the last one since it was pressed.
+pub type Hand {
+  pub readonly place: Vec2? = none,
+  pub readonly refusal: Refusal? = none,
+  grip: Grip = :open,
+  held_seconds: F32 = 0,
+  owed_cubes: F32 = 0,
+}
+
+pub fn Hand.new() -> Hand { Hand {} }
+
+// A press acts at once, since a quick tap may be over before the next frame.
+pub fn Hand.press(edit self, edit world: World, place: Vec2, tool: Tool) {
+  grip: Grip = match tool {
+    :pour => :flowing(:pour)
+    :scoop => :flowing(:scoop)
+  }
+
+  self = Hand { place, grip, owed_cubes: 1 }
+  @hold(edit world, 0)
+}
+
+pub fn Hand.move_to(edit self, place: Vec2) { @place = place }
+
+pub fn Hand.release(edit self) { @grip = :open }
+
+pub fn Hand.leave(edit self) { self = Hand {} }
+
+// A stream starts as a trickle, and at its fullest would fill any room in forty seconds.
+pub fn Hand.hold(edit self, edit world: World, seconds: F32) {
+  (:flowing(flow), some(place)) = (@grip, @place) else return
+  @held_seconds += seconds
+  @owed_cubes += F32(world.pile.outline.side).powi(3) / 40 * mix(0.05, 1, saturate(@held_seconds))
+    * seconds
+  count = @owed_cubes.to_int_clamped(0, 1000)
+  @owed_cubes -= F32(count)
+  if world.flow(flow, place, count) is some(refusal) { @refusal = refusal }
+}
