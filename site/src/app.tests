@@ -74,3 +74,14 @@ test "a still pavement stays as it is, even if the GPU is lost for a while" {
   wait(2s)
   expect moves < viewer.figure("moves") < moves + 60
 }
+
+test "Shake rearranges a still pavement, and keeps its cubes" {
+  set_time_limit(120s)
+  viewer = Viewer.small()
+  viewer.settle()
+  before = viewer.middle()
+  viewer.tab.click("Shake")
+  wait(2s)
+  viewer.settle()
+  expect viewer.middle() != before and viewer.figure("cubes") == 864
+}

@@ -1,47 +1,46 @@
-// Cubes in the air, on their way into the pile or out of it. They're only for show: the pile has
-// already changed, and a flight lasts about as long as the picture takes to catch up.
-import shading { Quad, Rgba, Vec2, smoothstep, vec2, white }
-import ./glaze { Palette }
-import ./plane { lattice_point }
-import ./pouring { Flow }
+// Cubes in the air. They're only for show: the pile has already changed, and a flight lasts about
+// as long as the picture takes to catch up.
+import shading { Quad, Rgba, Vec2, smoothstep, vec2 }
+import ./glaze { Glaze, Palette }
+import ./plane { lattice_point, steps_of }
 
 const flight_seconds: F32 = 0.7
 
-// `progress` runs from 0 to 1.
-pub data Flight { high: Vec2, low: Vec2, is_rising: Bool, progress: F32 = 0 }
+// A thick stream would hide the pavement, so only some of its cubes are shown.
+const most_flights = 110
+
+// A cube's quad has room for a dark rim, which sets it off from the tiles.
+const quad_radius: F32 = 1.3
+
+// `lift` is how far the middle of the arc is above a straight line. `progress` runs from 0 to 1.
+pub data Flight { from: Vec2, to: Vec2, lift: F32, progress: F32 = 0 }
+
+pub fn launch(edit flights: List<Flight>, from: Vec2, to: Vec2) {
+  if flights.size < most_flights {
+    flights.push(Flight { from, to, lift: (to - from).length() / 4 })
+  }
+}
 
 pub fn fly(edit flights: List<Flight>, seconds: F32) {
   for edit flight in flights { flight.progress += seconds / flight_seconds }
   flights.retain(flight => flight.progress < 1)
 }
 
-// How far the cube is from the high end of its arc, from 0 to 1.
-fn Flight.fall(self) -> F32 {
-  if @is_rising { 1 - @progress } else { @progress }
-}
-
 pub fn Flight.quad(self) -> Quad {
-  fall = @fall()
+  center = @from.mix(@to, @progress) - vec2(0, 4 * @lift * @progress * (1 - @progress))
   Quad.square(
-    @high + (@low - @high) * vec2(fall, fall * fall),
-    1.4 * (0.25 + 0.75 * smoothstep(0, 0.8, fall)),
+    center,
+    quad_radius * smoothstep(-0.15, 0.25, @progress) * smoothstep(1, 0.88, @progress),
   )
 }
 
-// A cube is a hexagon of three faces, with a dark rim that sets it off from the tiles.
-pub fn Flight.color_at(self, uv: Vec2, palette: Palette) -> Rgba {
-  point = lattice_point((uv - 0.5) * 2.8)
-  distance = max(point.max_abs_component(), (point.x - point.y).abs())
-  glaze = if max(point.x, point.y) < 0 {
-    palette.top
-  } else if point.x > point.y {
-    palette.right
-  } else {
-    palette.left
-  }
+pub fn cube_color(uv: Vec2, palette: Palette) -> Rgba {
+  point = lattice_point((uv - 0.5) * (2 * quad_radius))
+  color = face_at(point, palette).near * 1.25 * smoothstep(1.05, 0.9, steps_of(point))
+  color.with_alpha(smoothstep(quad_radius, 1, steps_of(point)))
+}
 
-  color = glaze.near.mix(white, 0.05) * smoothstep(1.05, 0.9, distance)
-  color.with_alpha(
-    smoothstep(1.25, 1, distance) * smoothstep(0, 0.12, @fall()) * smoothstep(1, 0.92, @fall())
-  )
+fn face_at(point: Vec2, palette: Palette) -> Glaze {
+  if max(point.x, point.y) < 0 { return palette.top }
+  if point.x > point.y { palette.right } else { palette.left }
 }

@@ -31,3 +31,5 @@ dd { margin: 0; font-size: 1.25rem; font-variant-numeric: tabular-nums; }
 .segmented button[aria-pressed="true"] { color: #171204; background: var(--brass); }
 
 footer { display: flex; align-items: center; gap: 1rem; margin-top: auto; }
+footer button { color: #c3cbe6; background: #161e3a; border-color: var(--rule); }
+footer button.busy { color: var(--brass); border-color: var(--brass); }

@@ -1,4 +1,5 @@
 // The counts and the controls, beside the pavement.
+import icons { Icon }
 import ./hand { Tool }
 import ./pace { Pace }
 import ./session
@@ -21,7 +22,7 @@ pub view Panel() {
     </Choices>
     <Choices label="Shuffle">
       for pace in Pace.all {
-        <button aria-pressed={session.pace == pace} on.click={session.set_pace(pace)}>
+        <button aria-pressed={session.world.pace == pace} on.click={session.set_pace(pace)}>
           {pace.label}
         </button>
       }
@@ -47,6 +48,9 @@ pub view Panel() {
         />
         "Boundary"
       </label>
+      <button class="small" class.busy={session.world.is_shaking()} on.click={session.shake()}>
+        <Icon name={icons.vibrate}/>"Shake"
+      </button>
     </footer>
   </aside>
 }

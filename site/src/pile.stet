@@ -124,7 +124,15 @@ pub fn Pile.move(edit self, from: Stack, to: Stack) -> Bool {
   claim @cubes == old @cubes and @outline == old @outline
   claim keeps_pins(old self, self)
 
-  if not are_neighbors(from, to) or not @remove(from) { return false }
+  are_neighbors(from, to) and @toss(from, to)
+}
+
+// The same for two stacks that may be any distance apart.
+pub fn Pile.toss(edit self, from: Stack, to: Stack) -> Bool {
+  claim @cubes == old @cubes and @outline == old @outline
+  claim keeps_pins(old self, self)
+
+  if from == to or not @remove(from) { return false }
   if @add(to) { return true }
   _ = @add(from)
   false

@@ -22,6 +22,11 @@ pub fn lattice_point(place: Vec2) -> Vec2 {
   vec2(place.y + across, place.y - across)
 }
 
+// How many edges of tiles it takes to walk this far in the lattice.
+pub fn steps_of(offset: Vec2) -> F32 {
+  max(offset.max_abs_component(), (offset.x - offset.y).abs())
+}
+
 // A list with a value for each vertex has this many rows, one for each v, and as many columns.
 pub const span = 2 * reach + 1
 

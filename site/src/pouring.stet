@@ -32,8 +32,10 @@ fn nearest_stack(pile: Pile, place: Vec2, flow: Flow) -> Stack? {
   var nearest: Stack? = none, least: F32 = 0
   for x in 0..pile.outline.side {
     invariant is_found_before(pile, flow, nearest, x, 0)
+
     for y in 0..pile.outline.side {
       invariant is_found_before(pile, flow, nearest, x, y)
+
       stack = Stack { x, y }
       if not can_flow(pile, stack, flow) { continue }
       distance = (top_of(stack, pile.height(stack)) - place).length_squared()
@@ -48,6 +50,8 @@ fn nearest_stack(pile: Pile, place: Vec2, flow: Flow) -> Stack? {
 spec fn is_found_before(pile: Pile, flow: Flow, found: Stack?, x: Int, y: Int) -> Bool {
   match found {
     some(stack) => can_flow(pile, stack, flow)
-    none => every stack: Stack { if stack.x < x or (stack.x == x and stack.y < y) { not can_flow(pile, stack, flow) } }
+    none => every stack: Stack {
+      if stack.x < x or (stack.x == x and stack.y < y) { not can_flow(pile, stack, flow) }
+    }
   }
 }

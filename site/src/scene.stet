@@ -4,6 +4,7 @@ import gpu
 import graphics { Frame, Grid }
 import shading { Rgb, Vec2, black, smoothstep, vec2 }
 import ./backdrop { backdrop_at, night }
+import ./flights { cube_color }
 import ./frontier { Frontier, climate_at, with_thread }
 import ./glaze { Paint }
 import ./plane { Rim, camera_for, lattice_point }
@@ -58,7 +59,7 @@ pub fn Scene.draw(edit self, world: World, shows_boundary: Bool, canvas: HTMLCan
       gpu.Buffer.of(world.flights),
       :alpha,
       flight => flight.quad(),
-      (pixel, flight) => flight.color_at(pixel.uv, paint.palette),
+      (pixel, _) => cube_color(pixel.uv, paint.palette),
     )
   })
 }

@@ -8,10 +8,9 @@ import ./world { World }
 
 pub const sides: List<Side> = [12, 24, 36, 48]
 
-pub var world = World(Outline.hexagon(36), new_seed())
+pub var world = World(Outline.hexagon(36), :boil, new_seed())
 pub var hand = Hand()
 pub var tool = Tool.pour
-pub var pace = Pace.boil
 pub var shows_boundary = true
 
 // This counts the fresh starts, each of which needs a clean picture.
@@ -22,20 +21,22 @@ pub live side = @world.pile.outline.side
 fn new_seed() -> u32 { u32.wrap(Random.below(1_000_000_000)) }
 
 pub fn start_over(new_side: Side) {
-  @world = World(Outline.hexagon(new_side), new_seed())
+  @world = World(Outline.hexagon(new_side), @world.pace, new_seed())
   @hand.leave()
   @starts += 1
 }
 
 pub fn set_tool(chosen: Tool) { @tool = chosen }
 
-pub fn set_pace(chosen: Pace) { @pace = chosen }
+pub fn set_pace(chosen: Pace) { @world.set_pace(chosen) }
+
+pub fn shake() { @world.start_shaking() }
 
 pub fn toggle_boundary() { @shows_boundary = not @shows_boundary }
 
 pub fn advance(seconds: F32) {
   @hand.hold(edit @world, seconds)
-  @world.step(seconds, @pace)
+  @world.step(seconds)
 }
 
 fn place_under(event: PointerEvent) -> Vec2 {

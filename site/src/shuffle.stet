@@ -27,3 +27,25 @@ pub fn shuffle(edit pile: Pile, edit dice: Dice, tries: Size) -> Size {
 
   moves
 }
+
+pub data Toss { from: Stack, to: Stack }
+
+// A sheer block can jam the shuffle for good, as no neighbor can take the cube at its corner.
+// Shaking frees it, by tossing cubes between any two stacks. This returns the last toss that was
+// allowed.
+pub fn shake(edit pile: Pile, edit dice: Dice, tries: Size) -> Toss? {
+  claim pile.cubes == old pile.cubes and pile.outline == old pile.outline
+  claim keeps_pins(old pile, pile)
+
+  side = pile.outline.side
+  var last: Toss? = none
+  for _ in 0..tries {
+    from = Stack { x: dice.below(side), y: dice.below(side) }
+    if not pile.has_loose_cube_on(from) { continue }
+
+    to = Stack { x: dice.below(side), y: dice.below(side) }
+    if pile.has_room_on(to) and pile.toss(from, to) { last = Toss { from, to } }
+  }
+
+  last
+}

@@ -1,5 +1,7 @@
+import shading { Vec2 }
 import ./outline { Outline }
 import ./pile { rows }
+import ./pouring { flow_near }
 
 // There are 13 ways to stack four cubes in a corner, and three of them don't fit a room of side 3.
 test "shuffling reaches each way to stack four cubes about equally often" {
@@ -30,4 +32,14 @@ test "shuffling stirs the middle and leaves the corners still" {
 
   expect middle.size >= 3
   expect top == Set.of([16]) and bottom == Set.of([0])
+}
+
+test "a sheer block jams the shuffle, and shaking frees it" {
+  var pile = Pile.sloped(Outline.hexagon(8)), dice = Dice(1)
+  while flow_near(edit pile, Vec2.zero(), :scoop) is not none {}
+  for at in 0..64 { expect pile.add(Stack { x: at / 4 % 4, y: at % 4 }) }
+  expect shuffle(edit pile, edit dice, 10_000) == 0
+
+  expect shake(edit pile, edit dice, 10_000) is not none
+  expect pile.cubes == 64 and shuffle(edit pile, edit dice, 10_000) > 100
 }

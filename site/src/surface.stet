@@ -1,6 +1,7 @@
 // What's to be seen at a point of the pavement. This runs on the GPU, for each pixel.
 import graphics { Grid }
 import shading { Vec2, Vec3, floor, vec2, vec3 }
+import ./plane { steps_of }
 import ./spots { Spot, spot_at }
 
 // A point on a face of a cube. The cube's far corner is at `cube`, and the point is `within` from
@@ -18,7 +19,7 @@ pub fn sight_at(spots: Grid<Spot>, point: Vec2) -> Sight {
     spot = spot_at(spots, vertex)
     hit = hit_behind(vertex, spot.level, point - vertex)
     if hit.base + hit.rise > nearest.base + nearest.rise { nearest = hit }
-    relief += spot.relief * weight_of(point - vertex)
+    relief += spot.relief * (1 - steps_of(point - vertex))
   }
 
   within = Vec3.of(point - nearest.vertex, 0) + nearest.rise
@@ -38,11 +39,6 @@ fn hit_behind(vertex: Vec2, level: F32, offset: Vec2) -> Hit {
   }
 
   Hit { vertex, base: whole - 1, rise: min(leaves, 1), height: 1 }
-}
-
-// A vertex's share in a point of a triangle. The three shares add up to 1.
-pub fn weight_of(offset: Vec2) -> F32 {
-  1 - max(offset.max_abs_component(), (offset.x - offset.y).abs())
 }
 
 fn normal_at(within: Vec3, height: F32) -> Vec3 {

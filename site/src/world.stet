@@ -2,22 +2,21 @@
 import math { tau }
 import shading { Vec2, direction, modulo, vec2 }
 import ./dice { Dice }
-import ./flights { Flight, fly }
+import ./flights { Flight, fly, launch }
 import ./frost { Frost }
 import ./glimpses { Glimpses }
-import ./outline { Outline }
+import ./outline { Outline, Stack }
 import ./pace { Pace }
-import ./pile { Pile }
+import ./pile { Pile, keeps_pins }
 import ./plane { top_of }
 import ./pouring { Flow, flow_near }
-import ./shuffle { shuffle }
+import ./shuffle { shake, shuffle }
 
 // `time` goes round in this many seconds, so that an F32 keeps it precise however long the page
 // is open. Whatever the picture does with it has to repeat in that time too.
 const time_period = 10 * tau
 
-// A thick stream would hide the pavement, so only some of its cubes are shown.
-const most_flights = 130
+const shake_seconds: F32 = 4
 
 pub table Refusal | message: Str {
   full            | "No stack has room for another cube."
@@ -27,47 +26,85 @@ pub table Refusal | message: Str {
 // `owed_tries` carries the part of a try that a frame was too short for, and `unseen_sweeps` counts
 // the shuffling since the last glimpse.
 pub type World {
+  pub readonly pace: Pace,
   pub readonly pile: Pile,
   pub readonly glimpses: Glimpses,
   pub readonly frost: Frost,
   pub readonly flights: List<Flight> = [],
   pub readonly time: F32 = 0,
   pub readonly moves: Int = 0,
+  shaking_left: F32 = 0,
   owed_tries: F32 = 0,
   unseen_sweeps: F32 = 0,
   dice: Dice,
 }
 
-pub fn World.new(outline: Outline, seed: u32) -> World {
+pub fn World.new(outline: Outline, pace: Pace, seed: u32) -> World {
   pile = Pile.sloped(outline)
-  World { glimpses: Glimpses(pile), frost: Frost(pile), pile, dice: Dice(seed) }
+  World { pace, glimpses: Glimpses(pile), frost: Frost(pile), pile, dice: Dice(seed) }
 }
 
-pub fn World.step(edit self, seconds: F32, pace: Pace) {
+pub fn World.step(edit self, seconds: F32) {
+  claim @pile.cubes == old @pile.cubes and @pile.outline == old @pile.outline
+  claim keeps_pins(old @pile, @pile)
+
   @time = modulo(@time + seconds, time_period)
   fly(edit @flights, seconds)
-  @shuffle_for(pace.sweeps_per_second * seconds)
+  if @is_shaking() { @shake_for(seconds) } else { @shuffle_for(seconds) }
   if @glimpses.step(@pile, seconds) { @frost.observe(@pile, replace(edit @unseen_sweeps, 0)) }
 }
 
-fn World.shuffle_for(edit self, sweeps: F32) {
+fn World.shuffle_for(edit self, seconds: F32) {
+  tries = @tries_for(@pace.sweeps_per_second * seconds)
+  @moves += shuffle(edit @pile, edit @dice, tries)
+}
+
+// The sweeps that a shape needs to settle grow with the square of its side. At this rate a heap of
+// any size slumps in a couple of seconds.
+fn World.shake_for(edit self, seconds: F32) {
+  @shaking_left -= seconds
+  tries = @tries_for(1.6 * F32(@pile.outline.side).powi(2) * seconds)
+  toss = shake(edit @pile, edit @dice, tries) else return
+  shown_per_second = F32(@pile.outline.side) * 0.6
+  if @dice.fraction() < shown_per_second * seconds {
+    launch(edit @flights, @cube_on(toss.from), @cube_on(toss.to))
+  }
+}
+
+fn World.tries_for(edit self, sweeps: F32) -> Size {
   @unseen_sweeps += sweeps
-  @owed_tries += sweeps * F32(@pile.outline.side * @pile.outline.side)
+  @owed_tries += sweeps * F32(@pile.outline.side).powi(2)
   tries = @owed_tries.to_int_clamped(0, 1_000_000)
   @owed_tries -= F32(tries)
-  @moves += shuffle(edit @pile, edit @dice, tries)
+  tries
+}
+
+fn World.cube_on(self, stack: Stack) -> Vec2 { top_of(stack, @pile.height(stack)) + vec2(0, 0.5) }
+
+pub fn World.set_pace(edit self, pace: Pace) { (@pace, @shaking_left) = (pace, 0) }
+
+pub fn World.is_shaking(self) -> Bool { @shaking_left > 0 }
+
+pub fn World.start_shaking(edit self) { @shaking_left = shake_seconds }
+
+// At a boil, an edit shakes the pile so that it settles. At a gentler pace it can be sculpted.
+fn World.jolt(edit self) {
+  if @pace == :boil { @start_shaking() }
 }
 
 // Pours or scoops some cubes, scattered around a place.
 pub fn World.flow(edit self, flow: Flow, place: Vec2, count: Size) -> Refusal? {
+  claim keeps_pins(old @pile, @pile)
+
   side = F32(@pile.outline.side)
+  spout = place - vec2(0, side * 0.5)
   for k in 0..count {
-    aim = place + direction(@dice.fraction() * tau) * (@dice.fraction().sqrt() * side * 0.2)
+    aim = place + direction(@dice.fraction() * tau) * (@dice.fraction().sqrt() * side * 0.25)
     stack = flow_near(edit @pile, aim, flow) else return if flow == :pour { :full } else { :empty }
-    if k < 3 and @flights.size < most_flights {
-      low = top_of(stack, @pile.height(stack) + Int(flow == :scoop)) + vec2(0, 0.5)
-      @flights.push(Flight { high: place - vec2(0, side * 0.5), low, is_rising: flow == :scoop })
-    }
+    @jolt()
+    if k >= 3 { continue }
+    (from, to) = if flow == :pour { (spout, @cube_on(stack)) } else { (@cube_on(stack), spout) }
+    launch(edit @flights, from, to)
   }
 
   none
