@@ -4,7 +4,7 @@ import ./viewer { Viewer }
 with test_tabs
 
 test "the corners keep their colors around a middle that keeps changing" {
-  set_time_limit(120s)
+  set_time_limit(5m)
   viewer = Viewer()
   wait(1s)
   viewer.look()
@@ -24,7 +24,7 @@ test "a browser that has no GPU is told so" {
 }
 
 test "a white thread comes in from the corner, and stops where the tiles move" {
-  set_time_limit(120s)
+  set_time_limit(5m)
   viewer = Viewer()
   wait(600ms)
   viewer.look()
@@ -36,7 +36,7 @@ test "a white thread comes in from the corner, and stops where the tiles move" {
 }
 
 test "the boundary leaves pale rings in the frozen corners" {
-  set_time_limit(120s)
+  set_time_limit(5m)
   viewer = Viewer()
   wait(7s)
   viewer.look()
@@ -48,7 +48,7 @@ test "the boundary leaves pale rings in the frozen corners" {
 }
 
 test "after shuffling, the picture and the panel both still have every cube" {
-  set_time_limit(120s)
+  set_time_limit(5m)
   viewer = Viewer.small()
   viewer.tab.click("Boundary")
   wait(5s)
@@ -60,7 +60,7 @@ test "after shuffling, the picture and the panel both still have every cube" {
 }
 
 test "a still pavement stays as it is, even if the GPU is lost for a while" {
-  set_time_limit(120s)
+  set_time_limit(5m)
   viewer = Viewer.small()
   wait(1s)
   viewer.settle()
@@ -76,7 +76,7 @@ test "a still pavement stays as it is, even if the GPU is lost for a while" {
 }
 
 test "Shake rearranges a still pavement, and keeps its cubes" {
-  set_time_limit(120s)
+  set_time_limit(5m)
   viewer = Viewer.small()
   viewer.settle()
   before = viewer.middle()

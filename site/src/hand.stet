@@ -1,14 +1,16 @@
 // What the viewer's pointer does to the world.
 import shading { Vec2, mix, saturate }
+import ./pins { pin_near }
 import ./pouring { Flow }
 import ./world { Refusal, World }
 
 pub table Tool | label: Str | hint: Str {
   pour         | "Pour"     | "Hold on the pavement to pour cubes in."
   scoop        | "Scoop"    | "Hold on the pavement to scoop cubes out."
+  pin          | "Pin"      | "Click or drag to pin stacks, or start on a pin to pull them out."
 }
 
-type Grip = open | flowing(Flow)
+type Grip = open | flowing(Flow) | pinning(is_pinned: Bool)
 
 // `place` is none while the pointer is elsewhere. `refusal` is the last one since it was pressed.
 pub type Hand {
@@ -26,13 +28,30 @@ pub fn Hand.press(edit self, edit world: World, place: Vec2, tool: Tool) {
   grip: Grip = match tool {
     :pour => :flowing(:pour)
     :scoop => :flowing(:scoop)
+    :pin => :pinning(pin_near(world.pile, place) is none)
   }
 
   self = Hand { place, grip, owed_cubes: 1 }
+  if grip is :pinning(is_pinned) { world.set_pin_near(place, is_pinned) }
   @hold(edit world, 0)
 }
 
-pub fn Hand.move_to(edit self, place: Vec2) { @place = place }
+pub fn Hand.move_to(edit self, edit world: World, place: Vec2) {
+  match @grip {
+    :pinning(is_pinned) => @stitch(edit world, place, is_pinned)
+    else => @place = place
+  }
+}
+
+// The hand follows the pointer a tile at a time, so a quick stroke leaves no gaps, and a shaky
+// click sets just one pin.
+fn Hand.stitch(edit self, edit world: World, goal: Vec2, is_pinned: Bool) {
+  while @place is some(place) and (goal - place).length() >= 1 {
+    next = place + (goal - place).normalize_or_zero()
+    world.set_pin_near(next, is_pinned)
+    @place = next
+  }
+}
 
 pub fn Hand.release(edit self) { @grip = :open }
 

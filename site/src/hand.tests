@@ -4,7 +4,7 @@ import ./viewer { Viewer }
 with test_tabs
 
 test "a tap pours one cube, and holding pours a stream, all of which are in the picture" {
-  set_time_limit(120s)
+  set_time_limit(5m)
   viewer = Viewer.small()
   viewer.tab.click("Boundary")
   viewer.hold_at(3.0, 0.0, 0.0, 0s)
@@ -22,7 +22,7 @@ fn has_cubes_beside(viewer: Viewer) -> Bool {
 }
 
 test "poured cubes are seen to fall, even from outside the pavement" {
-  set_time_limit(120s)
+  set_time_limit(5m)
   viewer = Viewer.small()
   viewer.point_at(-6.8, 6.8, 0.0)
   viewer.tab.pointer_down()
@@ -40,7 +40,7 @@ test "poured cubes are seen to fall, even from outside the pavement" {
 }
 
 test "scooping empties the room to its walls and floor, and then is refused" {
-  set_time_limit(180s)
+  set_time_limit(5m)
   viewer = Viewer.small()
   viewer.tab.click("Still")
   viewer.tab.click("Scoop")

@@ -51,6 +51,10 @@ pub view Panel() {
       <button class="small" class.busy={session.world.is_shaking()} on.click={session.shake()}>
         <Icon name={icons.vibrate}/>"Shake"
       </button>
+      <button class="small" disabled={session.pin_count == 0} on.click={session.unpin_all()}>
+        <Icon name={icons.pin_off}/>
+        if session.pin_count == 0 { "Unpin" } else { "Unpin {session.pin_count}" }
+      </button>
     </footer>
   </aside>
 }

@@ -66,6 +66,10 @@ pub fn Pile.set_pin(edit self, stack: Stack, is_pinned: Bool) {
   @pins[slot(stack)] = is_pinned
 }
 
+pub fn Pile.pin_count(self) -> Size { @pins.count(is_pinned => is_pinned) }
+
+pub fn Pile.unpin_all(edit self) { @pins.fill(false) }
+
 // Whether `after` is a later state of `before` in which the pins have held.
 pub spec fn keeps_pins(before: Pile, after: Pile) -> Bool {
   every stack: Stack {

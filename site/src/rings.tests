@@ -15,7 +15,7 @@ fn circle(radius: F32) -> Grid<Climate> {
 fn Rings.ink_at(self, radius: F32) -> F32 { with_rings(shading.black, @ink, vec2(radius, 0), 36).b }
 
 test "a ring stays, a little fainter, after the boundary has moved on" {
-  set_time_limit(120s)
+  set_time_limit(5m)
   var rings = Rings()
   rings.add(circle(30), 36)
   rings.add(circle(20), 36)

@@ -7,6 +7,7 @@ import ./backdrop { backdrop_at, night }
 import ./flights { cube_color }
 import ./frontier { Frontier, climate_at, with_thread }
 import ./glaze { Paint }
+import ./pins { pins_of }
 import ./plane { Rim, camera_for, lattice_point }
 import ./rings { Rings, with_rings }
 import ./spots { Spot, Spots }
@@ -55,6 +56,12 @@ pub fn Scene.draw(edit self, world: World, shows_boundary: Bool, canvas: HTMLCan
       backdrop.mix(with_thread(traced, climate, max(rim.side / 200, paint.pixel * 1.5)), coverage)
     })
 
+    pass.draw_quads(
+      gpu.Buffer.of(pins_of(world.pile)),
+      :alpha,
+      pin => pin.quad(),
+      (pixel, pin) => pin.color_at(pixel.position_2d(), paint.pixel),
+    )
     pass.draw_quads(
       gpu.Buffer.of(world.flights),
       :alpha,

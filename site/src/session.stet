@@ -17,6 +17,7 @@ pub var shows_boundary = true
 pub var starts = 0
 
 pub live side = @world.pile.outline.side
+pub live pin_count = @world.pile.pin_count()
 
 fn new_seed() -> u32 { u32.wrap(Random.below(1_000_000_000)) }
 
@@ -31,6 +32,8 @@ pub fn set_tool(chosen: Tool) { @tool = chosen }
 pub fn set_pace(chosen: Pace) { @world.set_pace(chosen) }
 
 pub fn shake() { @world.start_shaking() }
+
+pub fn unpin_all() { @world.unpin_all() }
 
 pub fn toggle_boundary() { @shows_boundary = not @shows_boundary }
 
@@ -49,7 +52,7 @@ pub fn press(event: PointerEvent) {
   if event.button == 0 { @hand.press(edit @world, place_under(event), @tool) }
 }
 
-pub fn point(event: PointerEvent) { @hand.move_to(place_under(event)) }
+pub fn point(event: PointerEvent) { @hand.move_to(edit @world, place_under(event)) }
 
 pub fn release() { @hand.release() }
 

@@ -8,6 +8,7 @@ import ./glimpses { Glimpses }
 import ./outline { Outline, Stack }
 import ./pace { Pace }
 import ./pile { Pile, keeps_pins }
+import ./pins { pin_near, stack_near }
 import ./plane { top_of }
 import ./pouring { Flow, flow_near }
 import ./shuffle { shake, shuffle }
@@ -108,4 +109,21 @@ pub fn World.flow(edit self, flow: Flow, place: Vec2, count: Size) -> Refusal? {
   }
 
   none
+}
+
+// Pins the stack that's nearest to a place, or pulls out the nearest pin.
+pub fn World.set_pin_near(edit self, place: Vec2, is_pinned: Bool) {
+  if is_pinned {
+    if stack_near(@pile, place) is some(stack) { @pile.set_pin(stack, true) }
+    return
+  }
+
+  stack = pin_near(@pile, place) else return
+  @pile.set_pin(stack, false)
+  @jolt()
+}
+
+pub fn World.unpin_all(edit self) {
+  @pile.unpin_all()
+  @jolt()
 }

@@ -1,0 +1,49 @@
+import test_tabs { wait }
+import ./outline { Outline }
+import ./viewer { Viewer }
+
+test "a pin that a bite has hidden is neither drawn nor found" {
+  var pile = Pile.sloped(Outline.hexagon(8))
+  corner = Stack { x: 0, y: 0 }
+  pile.set_pin(corner, true)
+  expect pins_of(pile).map(pin => pin.foot) == [vec2(0, -7.5)]
+  expect pin_near(pile, vec2(0, -7.5)) == corner
+
+  expect pile.reshape(pile.outline.with_bite(:top, 1, 1))
+  expect pins_of(pile).is_empty() and pin_near(pile, vec2(0, -7.5)) is none
+}
+
+test "a pin stands on its stack, which keeps its height while the rest are scooped away"
+    with test_tabs {
+  set_time_limit(5m)
+  viewer = Viewer.small()
+  viewer.tab.click("Boundary")
+  viewer.tab.click("Pin")
+
+  // The stack at (7, 4) starts six cubes high.
+  viewer.hold_at(7.5, 4.5, 6.0, 0s)
+  wait(1s)
+  viewer.tab.click("Scoop")
+  viewer.hold_at(0.0, 0.0, 0.0, 18s)
+  viewer.settle()
+  expect viewer.figure("cubes") == 8 * 5 * 6
+  expect viewer.hue_at(7.5, 4.5, 6.7) == :white and viewer.hue_at(7.75, 4.25, 6.0) == :dark
+  expect viewer.hue_at(8.0, 4.5, 5.5) == :blue and viewer.hue_at(7.5, 5.0, 5.5) == :red
+
+  viewer.tab.click("Pin")
+  viewer.hold_at(7.5, 4.5, 6.7, 0s)
+  viewer.look()
+  expect viewer.hue_at(7.75, 4.25, 6.0) == :gold and viewer.tab.is_disabled("Unpin")
+}
+
+test "a quick stroke pins every stack on its way, and Unpin frees them" with test_tabs {
+  set_time_limit(5m)
+  viewer = Viewer.small()
+  viewer.tab.click("Pin")
+  viewer.point_at(3.5, 8.5, 6.0)
+  viewer.tab.pointer_down()
+  viewer.point_at(8.5, 3.5, 6.0)
+  viewer.tab.pointer_up()
+  viewer.tab.click("Unpin 6")
+  expect viewer.tab.is_disabled("Unpin")
+}
