@@ -16,6 +16,7 @@ html, body { height: 100%; background: #0b1020; }
 main { display: grid; grid-template: 100dvh / 20.5rem 1fr; }
 .stage { position: relative; grid-area: 1 / 2; min-width: 0; }
 .stage canvas { position: absolute; inset: 0; width: 100%; height: 100%; touch-action: none; cursor: crosshair; }
+.stage.on-handle canvas { cursor: grab; }
 .stage p { position: absolute; inset: 45% 0 auto; text-align: center; }
 
 /* On a phone the pavement comes first, and the controls scroll beneath it. */

@@ -4,7 +4,7 @@ import gpu
 import graphics
 import widgets/toasts
 import ./panel { Panel }
-import ./scene { Scene }
+import ./scene { Display, Scene }
 import ./session
 
 var screen: HTMLCanvasElement? = none
@@ -35,20 +35,18 @@ task play {
     session.advance(F32((now - last_frame).clamp(0.0, 50.0) / 1000.0))
     last_frame = now
     graphics.resize_to_display(canvas, most_pixels: 3_000_000)
-    scene.draw(session.world, session.shows_boundary, canvas)
+    scene.draw(
+      session.world,
+      Display { shows_boundary: session.shows_boundary, lit_corner: session.lit_corner },
+      canvas,
+    )
   }
-}
-
-task explain_refusals {
-  run while session.hand.refusal is some(refusal)
-
-  toasts.show(refusal.message, duration: 3s)
 }
 
 view Page() {
   <main class="dark">
     <Panel/>
-    <div class="stage">
+    <div class="stage" class.on-handle={session.lit_corner is not none}>
       <canvas
         role="img"
         aria-label="A pavement of diamond tiles"

@@ -5,7 +5,7 @@ import ./plane { Rim, lattice_point, row_gap }
 pub const night = srgb(0x0b1020)
 
 const dusk = srgb(0x1d2850)
-const brass = srgb(0xe6d3a8)
+pub const brass = srgb(0xe6d3a8)
 
 pub fn backdrop_at(place: Vec2, rim: Rim, pixel: F32) -> Rgb {
   outside = -rim.depth_at(place)

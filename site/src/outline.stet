@@ -18,6 +18,8 @@ pub type Corner = top | upper_right | lower_right | bottom | lower_left | upper_
 
 pub fn Corner.previous(self) -> Corner { Corner.all[(Int(self) + 5) % 6] }
 
+pub fn Corner.next(self) -> Corner { Corner.all[(Int(self) + 1) % 6] }
+
 // How far a bite reaches along the side that leads to its corner, and along the one that leaves it.
 pub data Bite { before: Height = 0, after: Height = 0 }
 
@@ -39,6 +41,18 @@ pub fn Outline.with_bite(self, corner: Corner, before: Int, after: Int) -> Outli
   var bites = @bites
   bites[Int(corner)] = Bite { before: before.clamp(0, @side / 2), after: after.clamp(0, @side / 2) }
   Outline { side: @side, bites }
+}
+
+// The outline whose bites are each one tile nearer to the goal's.
+pub fn Outline.step_toward(self, goal: Outline) -> Outline {
+  var next = self
+  for corner in Corner.all {
+    (bite, wanted) = (@bite(corner), goal.bite(corner))
+    before = wanted.before.clamp(bite.before - 1, bite.before + 1)
+    next = next.with_bite(corner, before, wanted.after.clamp(bite.after - 1, bite.after + 1))
+  }
+
+  next
 }
 
 pub fn Outline.has(self, stack: Stack) -> Bool { stack.x < @side and stack.y < @side }

@@ -57,16 +57,21 @@ pub fn Rim.of(outline: Outline) -> Rim {
   Rim { side: F32(outline.side), bites }
 }
 
+// How many rows a place is inside each side of a hexagon, starting from the one at its upper right.
+pub fn rows_from_sides(side: F32, place: Vec2) -> [F32; 6] {
+  point = lattice_point(place)
+  (u, v) = (point.x, point.y)
+  [side + v, side - u + v, side - u, side - v, side + u - v, side + u]
+}
+
 // How far a place is inside the outline. It's negative outside.
 pub fn Rim.depth_at(self, place: Vec2) -> F32 {
-  point = lattice_point(place)
-  across = point.x - point.y
-  beyond = [-point.y, across, point.x, point.y, -across, -point.x]
-  var rows = @side
+  rows = rows_from_sides(@side, place)
+  var least = @side
   for k in 0..6 {
-    (from_next, from_previous) = (@side - beyond[k], @side - beyond[(k + 5) % 6])
-    rows = min(rows, min(from_next, max(from_next - @bites[k].x, from_previous - @bites[k].y)))
+    from_bite = max(rows[k] - @bites[k].x, rows[(k + 5) % 6] - @bites[k].y)
+    least = min(least, min(rows[k], from_bite))
   }
 
-  rows * row_gap
+  least * row_gap
 }

@@ -1,12 +1,14 @@
 // Draws the world. All that's kept on the GPU is here.
 import browser
 import gpu
-import graphics { Frame, Grid }
+import graphics { Frame, Grid, RenderPass }
 import shading { Rgb, Vec2, black, smoothstep, vec2 }
 import ./backdrop { backdrop_at, night }
 import ./flights { cube_color }
 import ./frontier { Frontier, climate_at, with_thread }
 import ./glaze { Paint }
+import ./handles { handles_of }
+import ./outline { Corner }
 import ./pins { pins_of }
 import ./plane { Rim, camera_for, lattice_point }
 import ./rings { Rings, with_rings }
@@ -15,6 +17,9 @@ import ./surface { sight_at }
 import ./world { World }
 
 const glimpses_per_ring = 4
+
+// The viewer's choices that change only the picture.
+pub data Display { shows_boundary: Bool, lit_corner: Corner? }
 
 pub type Scene {
   spots: Spots,
@@ -28,46 +33,21 @@ pub fn Scene.new() -> Scene {
   Scene { spots: Spots(), frontier: Frontier(), rings: Rings() }
 }
 
-pub fn Scene.draw(edit self, world: World, shows_boundary: Bool, canvas: HTMLCanvasElement) {
+pub fn Scene.draw(edit self, world: World, display: Display, canvas: HTMLCanvasElement) {
   @follow(world)
-  frame = Frame.new(canvas)
-  camera = camera_for(world.pile.outline.side, F32(frame.width) / F32(frame.height))
-  rim = Rim.of(world.pile.outline)
+  (frame, outline) = (Frame.new(canvas), world.pile.outline)
+  camera = camera_for(outline.side, F32(frame.width) / F32(frame.height))
   paint = Paint {
     palette: glaze.harbor,
-    side: rim.side,
+    side: F32(outline.side),
     pixel: camera.size.y / F32(frame.height),
     time: world.time,
   }
 
   frame.render_to_screen(night, (edit pass) => {
     pass.camera = camera
-    pass.fill(pixel => {
-      place = pixel.position_2d()
-      coverage = smoothstep(-paint.pixel, paint.pixel, rim.depth_at(place))
-      backdrop = backdrop_at(place, rim, paint.pixel)
-      if coverage == 0 { return backdrop }
-
-      climate = climate_at(@frontier.climates, place)
-      tiles = tiles_at(@spots.grid, paint, place, smoothstep(0.1, -0.1, climate.warmth))
-      if not shows_boundary { return backdrop.mix(tiles, coverage) }
-
-      traced = with_rings(tiles, @rings.ink, place, rim.side)
-      backdrop.mix(with_thread(traced, climate, max(rim.side / 200, paint.pixel * 1.5)), coverage)
-    })
-
-    pass.draw_quads(
-      gpu.Buffer.of(pins_of(world.pile)),
-      :alpha,
-      pin => pin.quad(),
-      (pixel, pin) => pin.color_at(pixel.position_2d(), paint.pixel),
-    )
-    pass.draw_quads(
-      gpu.Buffer.of(world.flights),
-      :alpha,
-      flight => flight.quad(),
-      (pixel, _) => cube_color(pixel.uv, paint.palette),
-    )
+    @draw_pavement(edit pass, Rim.of(outline), paint, display.shows_boundary)
+    draw_pieces(edit pass, world, paint, display.lit_corner)
   })
 }
 
@@ -86,6 +66,24 @@ fn Scene.follow(edit self, world: World) {
   }
 }
 
+fn Scene.draw_pavement(self, edit pass: RenderPass, rim: Rim, paint: Paint, shows_boundary: Bool) {
+  pass.fill(pixel => {
+    place = pixel.position_2d()
+    coverage = smoothstep(-paint.pixel, paint.pixel, rim.depth_at(place))
+    backdrop = backdrop_at(place, rim, paint.pixel)
+    if coverage == 0 { return backdrop }
+
+    climate = climate_at(@frontier.climates, place)
+    var color = tiles_at(@spots.grid, paint, place, smoothstep(0.1, -0.1, climate.warmth))
+    if shows_boundary {
+      color = with_rings(color, @rings.ink, place, rim.side)
+      color = with_thread(color, climate, max(rim.side / 200, paint.pixel * 1.5))
+    }
+
+    backdrop.mix(color, coverage)
+  })
+}
+
 // Three samples in each pixel smooth the edges of the tiles.
 fn tiles_at(spots: Grid<Spot>, paint: Paint, place: Vec2, frozen: F32) -> Rgb {
   var sum = black
@@ -94,4 +92,25 @@ fn tiles_at(spots: Grid<Spot>, paint: Paint, place: Vec2, frozen: F32) -> Rgb {
   }
 
   sum / 3
+}
+
+fn draw_pieces(edit pass: RenderPass, world: World, paint: Paint, lit_corner: Corner?) {
+  pass.draw_quads(
+    gpu.Buffer.of(pins_of(world.pile)),
+    :alpha,
+    pin => pin.quad(),
+    (pixel, pin) => pin.color_at(pixel.position_2d(), paint.pixel),
+  )
+  pass.draw_quads(
+    gpu.Buffer.of(handles_of(world.pile.outline, lit_corner)),
+    :alpha,
+    handle => handle.quad(),
+    (pixel, handle) => handle.color_at(pixel.position_2d(), paint.pixel),
+  )
+  pass.draw_quads(
+    gpu.Buffer.of(world.flights),
+    :alpha,
+    flight => flight.quad(),
+    (pixel, _) => cube_color(pixel.uv, paint.palette),
+  )
 }

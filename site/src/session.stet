@@ -1,15 +1,16 @@
 // The world that's on show, and what the viewer has chosen.
 import shading { Vec2, vec2 }
+import widgets/toasts
 import ./hand { Hand, Tool }
 import ./outline { Outline, Side }
 import ./pace { Pace }
 import ./plane { camera_for }
-import ./world { World }
+import ./world { Refusal, World }
 
 pub const sides: List<Side> = [12, 24, 36, 48]
 
 pub var world = World(Outline.hexagon(36), :boil, new_seed())
-pub var hand = Hand()
+var hand = Hand()
 pub var tool = Tool.pour
 pub var shows_boundary = true
 
@@ -17,6 +18,7 @@ pub var shows_boundary = true
 pub var starts = 0
 
 pub live side = @world.pile.outline.side
+pub live lit_corner = @hand.corner(@world.pile.outline)
 pub live pin_count = @world.pile.pin_count()
 
 fn new_seed() -> u32 { u32.wrap(Random.below(1_000_000_000)) }
@@ -38,7 +40,7 @@ pub fn unpin_all() { @world.unpin_all() }
 pub fn toggle_boundary() { @shows_boundary = not @shows_boundary }
 
 pub fn advance(seconds: F32) {
-  @hand.hold(edit @world, seconds)
+  report(@hand.hold(edit @world, seconds))
   @world.step(seconds)
 }
 
@@ -49,11 +51,23 @@ fn place_under(event: PointerEvent) -> Vec2 {
 }
 
 pub fn press(event: PointerEvent) {
-  if event.button == 0 { @hand.press(edit @world, place_under(event), @tool) }
+  if event.button == 0 { report(@hand.press(edit @world, place_under(event), @tool)) }
 }
 
-pub fn point(event: PointerEvent) { @hand.move_to(edit @world, place_under(event)) }
+pub fn point(event: PointerEvent) { report(@hand.move_to(edit @world, place_under(event))) }
 
 pub fn release() { @hand.release() }
 
 pub fn leave() { @hand.leave() }
+
+fn report(refusal: Refusal?) {
+  if refusal is some(reason) { explain(reason) }
+}
+
+// An edit that's held is refused in every frame, but one toast at a time is enough.
+action explain(refusal: Refusal) {
+  skip if running for refusal
+
+  toasts.show(refusal.message, duration: 3s)
+  await sleep(3s)
+}

@@ -22,6 +22,7 @@ const shake_seconds: F32 = 4
 pub table Refusal | message: Str {
   full            | "No stack has room for another cube."
   empty           | "No stack has a cube to spare."
+  pinned          | "A pinned stack is in the way."
 }
 
 // `owed_tries` carries the part of a try that a frame was too short for, and `unseen_sweeps` counts
@@ -126,4 +127,18 @@ pub fn World.set_pin_near(edit self, place: Vec2, is_pinned: Bool) {
 pub fn World.unpin_all(edit self) {
   @pile.unpin_all()
   @jolt()
+}
+
+// Moves the outline toward a goal, a tile at a time, so that it gets as far as the pins allow.
+pub fn World.reshape(edit self, goal: Outline, most_steps: Size) -> Refusal? {
+  claim keeps_pins(old @pile, @pile)
+
+  for _ in 0..most_steps {
+    next = @pile.outline.step_toward(goal)
+    if next == @pile.outline { break }
+    if not @pile.reshape(next) { return :pinned }
+    @jolt()
+  }
+
+  none
 }

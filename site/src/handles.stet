@@ -1,0 +1,47 @@
+// The six handles by which the outline is dragged. Each sits in the crook of its corner's bite.
+import math { tau }
+import shading { Quad, Rgba, Vec2, direction, smoothstep }
+import ./backdrop { brass, night }
+import ./outline { Corner, Outline }
+import ./plane { rows_from_sides }
+
+// The way to a corner from the middle of the hexagon.
+pub fn toward(corner: Corner) -> Vec2 { direction((F32(Int(corner)) - 1.5) * tau / 6) }
+
+pub fn handle_of(outline: Outline, corner: Corner) -> Vec2 {
+  bite = outline.bite(corner)
+  toward(corner) * F32(outline.side)
+    + (toward(corner.previous()) - toward(corner)) * F32(bite.before)
+    + (toward(corner.next()) - toward(corner)) * F32(bite.after)
+}
+
+pub fn corner_near(outline: Outline, place: Vec2) -> Corner? {
+  Corner.all.first_where(
+    corner => (handle_of(outline, corner) - place).length() < F32(outline.side) * 0.1
+  )
+}
+
+// The outline whose handle for this corner is nearest to a place.
+pub fn dragged(outline: Outline, corner: Corner, place: Vec2) -> Outline {
+  rows = rows_from_sides(F32(outline.side), place)
+  (before, after) = (rows[Int(corner)].round(), rows[Int(corner.previous())].round())
+  outline.with_bite(corner, before.to_int_clamped(), after.to_int_clamped())
+}
+
+pub data Handle { center: Vec2, radius: F32 }
+
+pub fn handles_of(outline: Outline, lit: Corner?) -> List<Handle> {
+  Corner.all.map(corner => Handle {
+    center: handle_of(outline, corner),
+    radius: F32(outline.side) * (if lit == corner { 0.042 } else { 0.028 }),
+  })
+}
+
+pub fn Handle.quad(self) -> Quad { Quad.square(@center, @radius * 1.6) }
+
+// A brass knob with a groove in it, on a dark disc.
+pub fn Handle.color_at(self, place: Vec2, pixel: F32) -> Rgba {
+  (distance, blur) = ((place - @center).length() / @radius, pixel / @radius * 0.7)
+  metal = smoothstep(blur, -blur, max(distance - 1, 0.14 - (distance - 0.6).abs()))
+  night.mix(brass, metal).with_alpha(smoothstep(blur, -blur, distance - 1.25))
+}

@@ -1,0 +1,51 @@
+import test_tabs { css, wait }
+import ./outline { Bite }
+import ./viewer { Viewer }
+
+test "dragging a corner to where a handle would be gives that handle's bite" {
+  (corner, hexagon) = (Corner.all[each(0..6)], Outline.hexagon(12))
+  bitten = hexagon.with_bite(corner, each(0, 2, 6), each(0, 5))
+  place = handle_of(bitten, corner)
+  expect dragged(hexagon, corner, place) == bitten
+  expect corner_near(bitten, place) == corner
+}
+
+fn Viewer.drag_top_corner_to(self, x: F64, y: F64) {
+  @point_at(0.0, 0.0, 12.0)
+  @tab.pointer_down()
+  @point_at(x, y, 12.0)
+  @tab.pointer_up()
+}
+
+fn Viewer.has_handle_at(self, x: F64, y: F64) -> Bool {
+  color = @color_at(x, y, 12.0)
+  color.r > 200 and 150 < color.b < 185
+}
+
+test "dragging a handle takes a bite out of the pavement" with test_tabs {
+  set_time_limit(5m)
+  viewer = Viewer.small()
+  viewer.tab.click("Boundary")
+  viewer.settle()
+  expect viewer.has_handle_at(0.0, 0.0) and viewer.hue_at(4.3, 1.3, 12.0) != :dark
+
+  viewer.drag_top_corner_to(6.0, 3.0)
+  viewer.settle()
+  expect viewer.has_handle_at(6.0, 3.0) and not viewer.has_handle_at(0.0, 0.0)
+  expect viewer.hue_at(4.3, 1.3, 12.0) == :dark and viewer.hue_at(1.3, 4.5, 12.0) != :dark
+}
+
+test "a handle stops at a pin, and the viewer is told why" with test_tabs {
+  set_time_limit(5m)
+  viewer = Viewer.small()
+  viewer.tab.click("Still")
+  viewer.tab.click("Pin")
+  viewer.hold_at(4.5, 4.5, 9.0, 0s)
+  viewer.drag_top_corner_to(6.0, 6.0)
+  viewer.look()
+  expect viewer.tab.has_text(css(".toasts"), "A pinned stack is in the way.")
+  expect viewer.has_handle_at(4.0, 4.0)
+
+  // The block of four by four lacked only the one cube at its corner.
+  expect viewer.figure("cubes") == 865
+}
