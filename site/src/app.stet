@@ -3,6 +3,7 @@ import browser
 import gpu
 import graphics
 import widgets/toasts
+import widgets/tooltips
 import ./panel { Panel }
 import ./scene { Display, Scene }
 import ./session
@@ -60,5 +61,6 @@ view Page() {
       if @has_gpu == false { <p>"This page needs WebGPU."</p> }
     </div>
     <toasts.ToastList/>
+    <tooltips.Tooltips/>
   </main>
 }

@@ -5,7 +5,7 @@ import ./outline { Corner, Outline, longest_side }
 import ./pile { Pile }
 import ./pins { pin_near }
 import ./pouring { Flow }
-import ./world { Refusal, World }
+import ./world { Refusal, World, take_whole }
 
 pub table Tool | label: Str | hint: Str {
   pour         | "Pour"     | "Hold on the pavement to pour cubes in."
@@ -77,7 +77,5 @@ pub fn Hand.hold(edit self, edit world: World, seconds: F32) -> Refusal? {
   @held_seconds += seconds
   @owed_cubes += F32(world.pile.outline.side).powi(3) / 40 * mix(0.05, 1, saturate(@held_seconds))
     * seconds
-  count = @owed_cubes.to_int_clamped(0, 1000)
-  @owed_cubes -= F32(count)
-  world.flow(flow, place, count)
+  world.flow(flow, place, take_whole(edit @owed_cubes))
 }

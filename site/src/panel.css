@@ -29,6 +29,8 @@ dd { margin: 0; font-size: 1.25rem; font-variant-numeric: tabular-nums; }
 .segmented { display: flex; width: 100%; background: #161e3a; }
 .segmented button { flex: 1; min-width: 0; padding-inline: 0.2rem; color: #c3cbe6; }
 .segmented button[aria-pressed="true"] { color: #171204; background: var(--brass); }
+.segmented button:has(> svg) { height: 2.5rem; }
+.segmented svg { width: 1.9rem; height: 1.9rem; fill: currentColor; }
 
 footer { display: flex; align-items: center; gap: 1rem; margin-top: auto; }
 footer button { color: #c3cbe6; background: #161e3a; border-color: var(--rule); }

@@ -3,6 +3,7 @@ import icons { Icon }
 import ./hand { Tool }
 import ./pace { Pace }
 import ./session
+import ./shapes { Shape }
 
 pub view Panel() {
   <aside>
@@ -17,6 +18,13 @@ pub view Panel() {
       for tool in Tool.all {
         <button aria-pressed={session.tool == tool} on.click={session.set_tool(tool)}>
           {tool.label}
+        </button>
+      }
+    </Choices>
+    <Choices label="Outline" hint="Or drag any of the six brass knobs.">
+      for shape in Shape.all {
+        <button aria-label={shape.label} data-tip={shape.label} aria-pressed={session.shape == shape} on.click={session.set_shape(shape)}>
+          <svg viewBox="-13 -13 26 26" aria-hidden="true"><polygon points={shape.icon()}/></svg>
         </button>
       }
     </Choices>

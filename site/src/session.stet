@@ -5,6 +5,7 @@ import ./hand { Hand, Tool }
 import ./outline { Outline, Side }
 import ./pace { Pace }
 import ./plane { camera_for }
+import ./shapes { Shape }
 import ./world { Refusal, World }
 
 pub const sides: List<Side> = [12, 24, 36, 48]
@@ -14,10 +15,14 @@ var hand = Hand()
 pub var tool = Tool.pour
 pub var shows_boundary = true
 
+// The shape that the outline is on its way to.
+var goal: Shape? = none
+
 // This counts the fresh starts, each of which needs a clean picture.
 pub var starts = 0
 
 pub live side = @world.pile.outline.side
+pub live shape = Shape.all.first_where(one => one.outline(@side) == @world.pile.outline)
 pub live lit_corner = @hand.corner(@world.pile.outline)
 pub live pin_count = @world.pile.pin_count()
 
@@ -26,12 +31,15 @@ fn new_seed() -> u32 { u32.wrap(Random.below(1_000_000_000)) }
 pub fn start_over(new_side: Side) {
   @world = World(Outline.hexagon(new_side), @world.pace, new_seed())
   @hand.leave()
+  @goal = none
   @starts += 1
 }
 
 pub fn set_tool(chosen: Tool) { @tool = chosen }
 
 pub fn set_pace(chosen: Pace) { @world.set_pace(chosen) }
+
+pub fn set_shape(chosen: Shape) { @goal = chosen }
 
 pub fn shake() { @world.start_shaking() }
 
@@ -41,7 +49,14 @@ pub fn toggle_boundary() { @shows_boundary = not @shows_boundary }
 
 pub fn advance(seconds: F32) {
   report(@hand.hold(edit @world, seconds))
+  if @goal is some(wanted) { glide_toward(wanted.outline(@side), seconds) }
   @world.step(seconds)
+}
+
+fn glide_toward(outline: Outline, seconds: F32) {
+  refusal = @world.glide(outline, seconds)
+  report(refusal)
+  if refusal is not none or @world.pile.outline == outline { @goal = none }
 }
 
 fn place_under(event: PointerEvent) -> Vec2 {

@@ -25,8 +25,7 @@ pub table Refusal | message: Str {
   pinned          | "A pinned stack is in the way."
 }
 
-// `owed_tries` carries the part of a try that a frame was too short for, and `unseen_sweeps` counts
-// the shuffling since the last glimpse.
+// `unseen_sweeps` counts the shuffling since the last glimpse.
 pub type World {
   pub readonly pace: Pace,
   pub readonly pile: Pile,
@@ -37,6 +36,7 @@ pub type World {
   pub readonly moves: Int = 0,
   shaking_left: F32 = 0,
   owed_tries: F32 = 0,
+  owed_steps: F32 = 0,
   unseen_sweeps: F32 = 0,
   dice: Dice,
 }
@@ -76,9 +76,7 @@ fn World.shake_for(edit self, seconds: F32) {
 fn World.tries_for(edit self, sweeps: F32) -> Size {
   @unseen_sweeps += sweeps
   @owed_tries += sweeps * F32(@pile.outline.side).powi(2)
-  tries = @owed_tries.to_int_clamped(0, 1_000_000)
-  @owed_tries -= F32(tries)
-  tries
+  take_whole(edit @owed_tries)
 }
 
 fn World.cube_on(self, stack: Stack) -> Vec2 { top_of(stack, @pile.height(stack)) + vec2(0, 0.5) }
@@ -141,4 +139,17 @@ pub fn World.reshape(edit self, goal: Outline, most_steps: Size) -> Refusal? {
   }
 
   none
+}
+
+// The same, at a speed that takes the deepest bite in about a second.
+pub fn World.glide(edit self, goal: Outline, seconds: F32) -> Refusal? {
+  @owed_steps += F32(goal.side) / 2 * seconds
+  @reshape(goal, take_whole(edit @owed_steps))
+}
+
+// A frame is often too short for a whole try, step or cube, so the fraction is kept for the next.
+pub fn take_whole(edit owed: F32) -> Size {
+  whole = owed.to_int_clamped(0, 1_000_000)
+  owed -= F32(whole)
+  whole
 }
