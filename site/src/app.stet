@@ -5,7 +5,7 @@ import graphics
 import widgets/toasts
 import widgets/tooltips
 import ./panel { Panel }
-import ./scene { Display, Scene }
+import ./scene { Scene }
 import ./session
 
 var screen: HTMLCanvasElement? = none
@@ -36,11 +36,7 @@ task play {
     session.advance(F32((now - last_frame).clamp(0.0, 50.0) / 1000.0))
     last_frame = now
     graphics.resize_to_display(canvas, most_pixels: 3_000_000)
-    scene.draw(
-      session.world,
-      Display { shows_boundary: session.shows_boundary, lit_corner: session.lit_corner },
-      canvas,
-    )
+    scene.draw(session.world, session.display, session.lit_corner, canvas)
   }
 }
 

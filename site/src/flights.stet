@@ -1,7 +1,7 @@
 // Cubes in the air. They're only for show: the pile has already changed, and a flight lasts about
 // as long as the picture takes to catch up.
 import shading { Quad, Rgba, Vec2, smoothstep, vec2 }
-import ./glaze { Glaze, Palette }
+import ./palettes { Glaze, Palette }
 import ./plane { lattice_point, steps_of }
 
 const flight_seconds: F32 = 0.7

@@ -2,6 +2,8 @@
 import icons { Icon }
 import ./hand { Tool }
 import ./pace { Pace }
+import ./paint { Look }
+import ./palettes { Glaze, Theme }
 import ./session
 import ./shapes { Shape }
 
@@ -14,56 +16,12 @@ pub view Panel() {
       </p>
     </header>
     <Counts/>
-    <Choices label="Hand" hint={session.tool.hint}>
-      for tool in Tool.all {
-        <button aria-pressed={session.tool == tool} on.click={session.set_tool(tool)}>
-          {tool.label}
-        </button>
-      }
-    </Choices>
-    <Choices label="Outline" hint="Or drag any of the six brass knobs.">
-      for shape in Shape.all {
-        <button aria-label={shape.label} data-tip={shape.label} aria-pressed={session.shape == shape} on.click={session.set_shape(shape)}>
-          <svg viewBox="-13 -13 26 26" aria-hidden="true"><polygon points={shape.icon()}/></svg>
-        </button>
-      }
-    </Choices>
-    <Choices label="Shuffle">
-      for pace in Pace.all {
-        <button aria-pressed={session.world.pace == pace} on.click={session.set_pace(pace)}>
-          {pace.label}
-        </button>
-      }
-    </Choices>
-    <Choices label="Start over">
-      for side in session.sides {
-        <button
-          aria-label="Start over with a side of {side}"
-          aria-pressed={session.side == side}
-          on.click={session.start_over(side)}
-        >
-          "{side}"
-        </button>
-      }
-    </Choices>
-    <footer>
-      <label>
-        <input
-          type="checkbox"
-          role="switch"
-          checked={session.shows_boundary}
-          on.change={session.toggle_boundary()}
-        />
-        "Boundary"
-      </label>
-      <button class="small" class.busy={session.world.is_shaking()} on.click={session.shake()}>
-        <Icon name={icons.vibrate}/>"Shake"
-      </button>
-      <button class="small" disabled={session.pin_count == 0} on.click={session.unpin_all()}>
-        <Icon name={icons.pin_off}/>
-        if session.pin_count == 0 { "Unpin" } else { "Unpin {session.pin_count}" }
-      </button>
-    </footer>
+    <Tools/>
+    <Shapes/>
+    <Paces/>
+    <Looks/>
+    <Sizes/>
+    <Footer/>
   </aside>
 }
 
@@ -77,19 +35,142 @@ view Counts() {
 
 fn in_brief(count: Int) -> Text {
   if count < 1_000_000 { return count.with_commas() }
-  if count < 1_000_000_000 {
-    "{(F64(count) / 1e6).to_fixed(1)}M"
-  } else {
-    "{(F64(count) / 1e9).to_fixed(2)}B"
-  }
+  if count < 1_000_000_000 { return "{(F64(count) / 1e6).to_fixed(1)}M" }
+  "{(F64(count) / 1e9).to_fixed(2)}B"
 }
 
 expect [999_999, 12_340_000, 2_500_000_000].map(in_brief) == ["999,999", "12.3M", "2.50B"]
 
-view Choices(label: Str, hint: Str? = none, children: view()) {
+view Tools() {
   <section>
-    <h2>{label}</h2>
-    <div class="segmented" role="group" aria-label={label}>children()</div>
-    if hint is some(text) { <p>{text}</p> }
+    <header>
+      <h2>"Hand"</h2>
+      if session.pin_count > 0 {
+        <button class="link" on.click={session.unpin_all()}>
+          <Icon name={icons.pin_off}/>"Unpin {session.pin_count}"
+        </button>
+      }
+    </header>
+    <Choices label="Hand">
+      for tool in Tool.all {
+        <button aria-pressed={session.tool == tool} on.click={session.set_tool(tool)}>
+          {tool.label}
+        </button>
+      }
+    </Choices>
+    <p>{session.tool.hint}</p>
   </section>
+}
+
+view Shapes() {
+  <section>
+    <header><h2>"Outline"</h2><p>"or drag a brass knob"</p></header>
+    <Choices label="Outline">
+      for shape in Shape.all {
+        <button
+          class="picture"
+          aria-label={shape.label}
+          data-tip={shape.label}
+          aria-pressed={session.shape == shape}
+          on.click={session.set_shape(shape)}
+        >
+          <svg viewBox="-13 -13 26 26" aria-hidden="true"><polygon points={shape.icon()}/></svg>
+        </button>
+      }
+    </Choices>
+  </section>
+}
+
+view Paces() {
+  <section>
+    <header>
+      <h2>"Shuffle"</h2>
+      <button
+        class="link"
+        class.busy={session.world.is_shaking()}
+        data-tip="Toss cubes far, to melt a block that has jammed"
+        on.click={session.shake()}
+      >
+        <Icon name={icons.vibrate}/>"Shake"
+      </button>
+    </header>
+    <Choices label="Shuffle">
+      for pace in Pace.all {
+        <button aria-pressed={session.world.pace == pace} on.click={session.set_pace(pace)}>
+          {pace.label}
+        </button>
+      }
+    </Choices>
+  </section>
+}
+
+view Looks() {
+  <section>
+    <header><h2>"Look"</h2></header>
+    <Choices label="Look">
+      for look in Look.all {
+        <button aria-pressed={session.display.look == look} on.click={session.set_look(look)}>
+          {look.label}
+        </button>
+      }
+    </Choices>
+    <Choices label="Colors">
+      for theme in Theme.all {
+        <button
+          class="picture swatch"
+          aria-label={theme.label}
+          data-tip={theme.label}
+          aria-pressed={session.display.theme == theme}
+          on.click={session.set_theme(theme)}
+        >
+          <svg viewBox="-13 -13 26 26" aria-hidden="true">
+            <Face points="0,0 -10.4,-6 0,-12 10.4,-6" glaze={theme.palette().top}/>
+            <Face points="0,0 10.4,-6 10.4,6 0,12" glaze={theme.palette().right}/>
+            <Face points="0,0 0,12 -10.4,6 -10.4,-6" glaze={theme.palette().left}/>
+          </svg>
+        </button>
+      }
+    </Choices>
+  </section>
+}
+
+view Face(points: Str, glaze: Glaze) {
+  color = glaze.middle().to_srgb() * 255
+
+  <polygon points={points} fill="rgb({F64(color.r)} {F64(color.g)} {F64(color.b)})"/>
+}
+
+view Sizes() {
+  <section>
+    <header><h2>"Start over"</h2><p>"tiles to a side"</p></header>
+    <Choices label="Start over">
+      for side in session.sides {
+        <button
+          aria-label="Start over with a side of {side}"
+          aria-pressed={session.side == side}
+          on.click={session.start_over(side)}
+        >
+          "{side}"
+        </button>
+      }
+    </Choices>
+  </section>
+}
+
+view Footer() {
+  <footer>
+    <label>
+      <input
+        type="checkbox"
+        role="switch"
+        checked={session.display.shows_boundary}
+        on.change={session.toggle_boundary()}
+      />
+      "Boundary"
+    </label>
+  </footer>
+}
+
+view Choices(label: Str, children: view()) {
+  <div class="segmented" role="group" aria-label={label}>children()</div>
 }

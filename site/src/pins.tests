@@ -30,10 +30,11 @@ test "a pin stands on its stack, which keeps its height while the rest are scoop
   expect viewer.hue_at(7.5, 4.5, 6.7) == :white and viewer.hue_at(7.75, 4.25, 6.0) == :dark
   expect viewer.hue_at(8.0, 4.5, 5.5) == :blue and viewer.hue_at(7.5, 5.0, 5.5) == :red
 
+  expect viewer.tab.is_visible("Unpin 1")
   viewer.tab.click("Pin")
   viewer.hold_at(7.5, 4.5, 6.7, 0s)
   viewer.look()
-  expect viewer.hue_at(7.75, 4.25, 6.0) == :gold and viewer.tab.is_disabled("Unpin")
+  expect viewer.hue_at(7.75, 4.25, 6.0) == :gold and not viewer.tab.is_visible("Unpin 1")
 }
 
 test "a quick stroke pins every stack on its way, and Unpin frees them" with test_tabs {
@@ -45,5 +46,5 @@ test "a quick stroke pins every stack on its way, and Unpin frees them" with tes
   viewer.point_at(8.5, 3.5, 6.0)
   viewer.tab.pointer_up()
   viewer.tab.click("Unpin 6")
-  expect viewer.tab.is_disabled("Unpin")
+  expect not viewer.tab.screen().contains("Unpin")
 }

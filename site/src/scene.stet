@@ -6,9 +6,10 @@ import shading { Rgb, Vec2, black, smoothstep, vec2 }
 import ./backdrop { backdrop_at, night }
 import ./flights { cube_color }
 import ./frontier { Frontier, climate_at, with_thread }
-import ./glaze { Paint }
 import ./handles { handles_of }
 import ./outline { Corner }
+import ./paint { Look, Paint }
+import ./palettes { Theme }
 import ./pins { pins_of }
 import ./plane { Rim, camera_for, lattice_point }
 import ./rings { Rings, with_rings }
@@ -19,7 +20,7 @@ import ./world { World }
 const glimpses_per_ring = 4
 
 // The viewer's choices that change only the picture.
-pub data Display { shows_boundary: Bool, lit_corner: Corner? }
+pub data Display { look: Look = :cubes, theme: Theme = :harbor, shows_boundary: Bool = true }
 
 pub type Scene {
   spots: Spots,
@@ -33,12 +34,19 @@ pub fn Scene.new() -> Scene {
   Scene { spots: Spots(), frontier: Frontier(), rings: Rings() }
 }
 
-pub fn Scene.draw(edit self, world: World, display: Display, canvas: HTMLCanvasElement) {
+pub fn Scene.draw(
+  edit self,
+  world: World,
+  display: Display,
+  lit_corner: Corner?,
+  canvas: HTMLCanvasElement,
+) {
   @follow(world)
   (frame, outline) = (Frame.new(canvas), world.pile.outline)
   camera = camera_for(outline.side, F32(frame.width) / F32(frame.height))
   paint = Paint {
-    palette: glaze.harbor,
+    look: display.look,
+    palette: display.theme.palette(),
     side: F32(outline.side),
     pixel: camera.size.y / F32(frame.height),
     time: world.time,
@@ -47,7 +55,7 @@ pub fn Scene.draw(edit self, world: World, display: Display, canvas: HTMLCanvasE
   frame.render_to_screen(night, (edit pass) => {
     pass.camera = camera
     @draw_pavement(edit pass, Rim.of(outline), paint, display.shows_boundary)
-    draw_pieces(edit pass, world, paint, display.lit_corner)
+    draw_pieces(edit pass, world, paint, lit_corner)
   })
 }
 

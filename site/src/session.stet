@@ -4,7 +4,10 @@ import widgets/toasts
 import ./hand { Hand, Tool }
 import ./outline { Outline, Side }
 import ./pace { Pace }
+import ./paint { Look }
+import ./palettes { Theme }
 import ./plane { camera_for }
+import ./scene { Display }
 import ./shapes { Shape }
 import ./world { Refusal, World }
 
@@ -13,7 +16,7 @@ pub const sides: List<Side> = [12, 24, 36, 48]
 pub var world = World(Outline.hexagon(36), :boil, new_seed())
 var hand = Hand()
 pub var tool = Tool.pour
-pub var shows_boundary = true
+pub var display = Display {}
 
 // The shape that the outline is on its way to.
 var goal: Shape? = none
@@ -45,7 +48,11 @@ pub fn shake() { @world.start_shaking() }
 
 pub fn unpin_all() { @world.unpin_all() }
 
-pub fn toggle_boundary() { @shows_boundary = not @shows_boundary }
+pub fn set_look(look: Look) { @display.look = look }
+
+pub fn set_theme(theme: Theme) { @display.theme = theme }
+
+pub fn toggle_boundary() { @display.shows_boundary = not @display.shows_boundary }
 
 pub fn advance(seconds: F32) {
   report(@hand.hold(edit @world, seconds))

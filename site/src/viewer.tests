@@ -23,6 +23,12 @@ pub fn Viewer.small() -> Viewer {
   Viewer { tab, side: 12 }
 }
 
+pub fn Viewer.unshuffled() -> Viewer {
+  viewer = Viewer.small()
+  viewer.tab.click("Still")
+  viewer
+}
+
 // Stops the shuffling, and looks once the picture has caught up.
 pub fn Viewer.settle(self) {
   @tab.click("Still")
