@@ -17,7 +17,17 @@ main { display: grid; grid-template: 100dvh / 20.5rem 1fr; }
 .stage { position: relative; grid-area: 1 / 2; min-width: 0; }
 .stage canvas { position: absolute; inset: 0; width: 100%; height: 100%; touch-action: none; cursor: crosshair; }
 .stage.on-handle canvas { cursor: grab; }
-.stage p { position: absolute; inset: 45% 0 auto; text-align: center; }
+.notice { position: absolute; inset: 45% 0 auto; text-align: center; }
+
+.caption {
+  position: absolute;
+  inset: auto auto 1.2rem 1.5rem;
+  max-width: 30%;
+  margin: 0;
+  font: italic clamp(0.8rem, 1.5vw, 1.3rem) / 1.3 var(--font-heading);
+  color: var(--brass);
+  pointer-events: none;
+}
 
 /* On a phone the pavement comes first, and the controls scroll beneath it. */
 @media (max-width: 700px) {

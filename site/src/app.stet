@@ -54,7 +54,8 @@ view Page() {
         on.pointercancel={session.leave()}
         on.pointerleave={session.leave()}
       ></canvas>
-      if @has_gpu == false { <p>"This page needs WebGPU."</p> }
+      if @has_gpu == false { <p class="notice">"This page needs WebGPU."</p> }
+      if session.tour is some(tour) { <p class="caption" role="status">{tour.caption()}</p> }
     </div>
     <toasts.ToastList/>
     <tooltips.Tooltips/>

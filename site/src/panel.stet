@@ -159,16 +159,13 @@ view Sizes() {
 
 view Footer() {
   <footer>
-    <label>
-      <input
-        type="checkbox"
-        role="switch"
-        checked={session.display.shows_boundary}
-        on.change={session.toggle_boundary()}
-      />
-      "Boundary"
-    </label>
+    <Switch label="Boundary" is_on={session.display.shows_boundary} on.flip={session.toggle_boundary()}/>
+    <Switch label="Tour" is_on={session.tour is not none} on.flip={session.toggle_tour()}/>
   </footer>
+}
+
+view Switch(label: Str, is_on: Bool, on.flip) {
+  <label><input type="checkbox" role="switch" checked={is_on} on.change={on.flip()}/>{label}</label>
 }
 
 view Choices(label: Str, children: view()) {

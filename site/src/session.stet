@@ -9,6 +9,7 @@ import ./palettes { Theme }
 import ./plane { camera_for }
 import ./scene { Display }
 import ./shapes { Shape }
+import ./tour { Tour }
 import ./world { Refusal, World }
 
 pub const sides: List<Side> = [12, 24, 36, 48]
@@ -20,6 +21,11 @@ pub var display = Display {}
 
 // The shape that the outline is on its way to.
 var goal: Shape? = none
+
+pub var tour: Tour? = none
+
+// The tour starts by itself when this runs out, unless the viewer has taken over by then.
+var seconds_to_tour: F32? = 40
 
 // This counts the fresh starts, each of which needs a clean picture.
 pub var starts = 0
@@ -38,11 +44,27 @@ pub fn start_over(new_side: Side) {
   @starts += 1
 }
 
+fn take_over() { (@goal, @tour, @seconds_to_tour) = (none, none, none) }
+
+pub fn toggle_tour() {
+  was_touring = @tour is not none
+  take_over()
+  if was_touring { return }
+  @world.set_pace(:boil)
+  @tour = Tour()
+}
+
 pub fn set_tool(chosen: Tool) { @tool = chosen }
 
-pub fn set_pace(chosen: Pace) { @world.set_pace(chosen) }
+pub fn set_pace(chosen: Pace) {
+  take_over()
+  @world.set_pace(chosen)
+}
 
-pub fn set_shape(chosen: Shape) { @goal = chosen }
+pub fn set_shape(chosen: Shape) {
+  take_over()
+  @goal = chosen
+}
 
 pub fn shake() { @world.start_shaking() }
 
@@ -57,6 +79,11 @@ pub fn toggle_boundary() { @display.shows_boundary = not @display.shows_boundary
 pub fn advance(seconds: F32) {
   report(@hand.hold(edit @world, seconds))
   if @goal is some(wanted) { glide_toward(wanted.outline(@side), seconds) }
+  if edit @tour is some(under_way) { under_way.advance(edit @world, seconds) }
+  if @seconds_to_tour is some(left) {
+    if left > seconds { @seconds_to_tour = left - seconds } else { toggle_tour() }
+  }
+
   @world.step(seconds)
 }
 
@@ -73,7 +100,9 @@ fn place_under(event: PointerEvent) -> Vec2 {
 }
 
 pub fn press(event: PointerEvent) {
-  if event.button == 0 { report(@hand.press(edit @world, place_under(event), @tool)) }
+  if event.button != 0 { return }
+  take_over()
+  report(@hand.press(edit @world, place_under(event), @tool))
 }
 
 pub fn point(event: PointerEvent) { report(@hand.move_to(edit @world, place_under(event))) }

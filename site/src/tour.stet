@@ -1,0 +1,49 @@
+// A tour, for a viewer who would rather watch. It makes the same edits that a hand can.
+import shading { direction }
+import ./shapes { Shape }
+import ./world { World, take_whole }
+
+const rest_seconds: F32 = 16
+
+// `percent` is how much of the whole room the cubes fill.
+table Stop  | shape: Shape | percent: Int | caption: Str {
+  heart     | :heart       | 54           | "One bite bends the circle into a heart."
+  trefoil   | :trefoil     | 40           | "Three bites leave three lobes."
+  low       | :hexagon     | 17           | "With few cubes, the bare walls and floor freeze over."
+  star      | :star        | 50           | "Every new corner grows ice of its own."
+  high      | :hexagon     | 81           | "In a crowded room, the other three corners take over."
+  butterfly | :butterfly   | 50           | "Two bites pinch the middle."
+  pinwheel  | :pinwheel    | 50           | "Lopsided bites give it a twist."
+  circle    | :hexagon     | 50           | "Half full, the middle is as near a circle as it gets."
+}
+
+pub type Tour { stop: Stop = :heart, rested: F32 = 0, owed_cubes: F32 = 0 }
+
+pub fn Tour.new() -> Tour { Tour {} }
+
+pub fn Tour.caption(self) -> Str { @stop.caption }
+
+// At each stop the outline changes first, then the cubes, and then the shuffle is left to itself.
+// What a pin refuses is left undone.
+pub fn Tour.advance(edit self, edit world: World, seconds: F32) {
+  goal = @stop.shape.outline(world.pile.outline.side)
+  if world.pile.outline != goal and world.glide(goal, seconds / 2) is none { return }
+  if @fill(edit world, seconds) { return }
+
+  @rested += seconds
+  if @rested >= rest_seconds {
+    self = Tour { stop: Stop.all[(Int(@stop) + 1) % Stop.all.size] }
+  }
+}
+
+// Returns whether there's more to pour or scoop. The spout circles, so that no tower builds up.
+fn Tour.fill(edit self, edit world: World, seconds: F32) -> Bool {
+  side = world.pile.outline.side
+  lacking = side.pow(3) * @stop.percent / 100 - world.pile.cubes
+  if lacking == 0 { return false }
+
+  @owed_cubes += F32(side).powi(3) / 32 * seconds
+  count = min(take_whole(edit @owed_cubes), lacking.abs())
+  place = direction(world.time) * (F32(side) * 0.3)
+  world.flow(if lacking > 0 { :pour } else { :scoop }, place, count) is none
+}

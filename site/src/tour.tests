@@ -1,0 +1,52 @@
+import test_tabs { css, wait }
+import ./outline { Outline }
+import ./viewer { Viewer }
+
+// The outline and the cubes at the end of each stop, once round.
+fn go_round(edit world: World) -> List<(Outline, Int)> {
+  var tour = Tour(), ends = List<(Outline, Int)>()
+  for _ in 0..4000 {
+    stop = tour.stop
+    tour.advance(edit world, 0.1)
+    if tour.stop != stop { ends.push((world.pile.outline, world.pile.cubes)) }
+    if ends.size == Stop.all.size { break }
+  }
+
+  expect tour.stop == :heart
+  ends
+}
+
+test "the tour reaches the shape and the level of each stop" {
+  var world = World(Outline.hexagon(12), :boil, 1)
+  expect go_round(edit world)
+    == Stop.all.map(stop => (stop.shape.outline(12), 1728 * stop.percent / 100))
+}
+
+test "pins can hold the tour back, but can't stall it" {
+  var world = World(Outline.hexagon(12), :boil, 1)
+  for k in 0..12 { world.set_pin_near(direction(F32(k)) * 5, true) }
+  expect go_round(edit world).size == Stop.all.size
+}
+
+test "the tour has a caption, and a touch ends it" with test_tabs {
+  set_time_limit(5m)
+  viewer = Viewer.unshuffled()
+  viewer.tab.click("Tour")
+  wait(6s)
+  expect viewer.tab.texts(css(".caption")) == ["One bite bends the circle into a heart."]
+  expect viewer.figure("cubes") == 933 and viewer.figure("moves") > 0
+
+  viewer.hold_at(3.0, 0.0, 0.0, 0s)
+  expect not viewer.tab.is_checked("Tour") and viewer.tab.count(css(".caption")) == 0
+}
+
+test "the tour starts by itself if the page is left alone, and not otherwise" with test_tabs {
+  set_time_limit(5m)
+  viewer = Viewer.small()
+  is_touched = each(false, true)
+  if is_touched { viewer.hold_at(3.0, 0.0, 0.0, 0s) }
+  wait(39s)
+  expect not viewer.tab.is_checked("Tour")
+  wait(2s)
+  expect viewer.tab.is_checked("Tour") == not is_touched
+}
