@@ -1,6 +1,6 @@
 @import "stet/look";
 
-@palette { color: #f5b84f; gray: cool }
+@palette { color: #e6c98a; gray: cool }
 
 :root {
   --radius: 7px;
@@ -34,3 +34,8 @@ main { display: grid; grid-template: 100dvh / 20.5rem 1fr; }
   main { grid-template: min(110vw, 60dvh) minmax(0, 1fr) / 100%; height: 100dvh; }
   .stage { grid-area: 1 / 1; }
 }
+
+dialog.help { width: 34rem; color: #eef1fb; background: #121a33; border-color: var(--rule); }
+dialog.help h2 { font-weight: 500; color: var(--brass); }
+dialog.help p { color: #c3cbe6; }
+dialog.help button { color: #171204; background: var(--brass); }

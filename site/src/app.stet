@@ -4,6 +4,7 @@ import gpu
 import graphics
 import widgets/toasts
 import widgets/tooltips
+import ./commands { Help, hear }
 import ./panel { Panel }
 import ./scene { Scene }
 import ./session
@@ -41,12 +42,12 @@ task play {
 }
 
 view Page() {
-  <main class="dark">
+  <main class="dark" on.keydown={hear(event)}>
     <Panel/>
     <div class="stage" class.on-handle={session.lit_corner is not none}>
       <canvas
         role="img"
-        aria-label="A pavement of diamond tiles"
+        aria-label="A pavement of diamond tiles in three colors, with solid corners around a shuffled middle"
         on.mount={@screen = element}
         on.pointerdown={session.press(event)}
         on.pointermove={session.point(event)}
@@ -57,6 +58,7 @@ view Page() {
       if @has_gpu == false { <p class="notice">"This page needs WebGPU."</p> }
       if session.tour is some(tour) { <p class="caption" role="status">{tour.caption()}</p> }
     </div>
+    <Help/>
     <toasts.ToastList/>
     <tooltips.Tooltips/>
   </main>

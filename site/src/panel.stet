@@ -1,5 +1,6 @@
 // The counts and the controls, beside the pavement.
 import icons { Icon }
+import ./commands { open_help }
 import ./hand { Tool }
 import ./pace { Pace }
 import ./paint { Look }
@@ -161,6 +162,7 @@ view Footer() {
   <footer>
     <Switch label="Boundary" is_on={session.display.shows_boundary} on.flip={session.toggle_boundary()}/>
     <Switch label="Tour" is_on={session.tour is not none} on.flip={session.toggle_tour()}/>
+    <button class="link end" on.click={open_help()}><Icon name={icons.circle_question_mark}/>"Help"</button>
   </footer>
 }
 

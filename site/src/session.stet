@@ -7,6 +7,7 @@ import ./pace { Pace }
 import ./paint { Look }
 import ./palettes { Theme }
 import ./plane { camera_for }
+import ./pouring { Flow }
 import ./scene { Display }
 import ./shapes { Shape }
 import ./tour { Tour }
@@ -64,6 +65,12 @@ pub fn set_pace(chosen: Pace) {
 pub fn set_shape(chosen: Shape) {
   take_over()
   @goal = chosen
+}
+
+// A handful is half a percent of the room.
+pub fn flow_handful(flow: Flow) {
+  take_over()
+  report(@world.flow(flow, Vec2.zero(), @side.pow(3) / 200))
 }
 
 pub fn shake() { @world.start_shaking() }

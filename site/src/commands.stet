@@ -1,0 +1,65 @@
+// The keyboard's shortcuts, and the help that lists them.
+import widgets/dialog
+import widgets/shortcuts { Command }
+import ./hand { Tool }
+import ./paint { Look }
+import ./palettes { Theme }
+import ./session
+import ./shapes { Shape }
+
+table Order  | keys: Str | label: Str {
+  pour       | "up"      | "Pour in a handful"
+  scoop      | "down"    | "Scoop out a handful"
+  next_tool  | "h"       | "Next hand"
+  next_shape | "o"       | "Next outline"
+  pause      | "p"       | "Pause or boil"
+  shake      | "s"       | "Shake"
+  next_look  | "l"       | "Next look"
+  next_theme | "c"       | "Next colors"
+  boundary   | "b"       | "Show or hide the boundary"
+  tour       | "t"       | "Start or stop the tour"
+  help       | "?"       | "Help"
+}
+
+const commands = Order.all.map(order => Command { id: order, label: order.label, keys: order.keys })
+
+var listener = shortcuts.Listener()
+var shows_help = false
+
+pub fn open_help() { @shows_help = true }
+
+pub fn hear(key: KeyEvent) {
+  match (@listener.press(key, commands) else return) {
+    :pour => session.flow_handful(:pour)
+    :scoop => session.flow_handful(:scoop)
+    :next_tool => session.set_tool(after(session.tool, Tool.all))
+    :next_shape => session.set_shape(after(session.shape else :pinwheel, Shape.all))
+    :pause => session.set_pace(if session.world.pace == :still { :boil } else { :still })
+    :shake => session.shake()
+    :next_look => session.set_look(after(session.display.look, Look.all))
+    :next_theme => session.set_theme(after(session.display.theme, Theme.all))
+    :boundary => session.toggle_boundary()
+    :tour => session.toggle_tour()
+    :help => open_help()
+  }
+}
+
+fn after<T: Equal + Copy>(current: T, all: [T]) -> T {
+  all[((all.find(current) else panic("it's one of them")) + 1) % all.size]
+}
+
+pub view Help() {
+  if @shows_help {
+    <dialog.Dialog class="help" aria-label="Help" on.close={@shows_help = false}>
+      <h2>"Why do the corners freeze?"</h2>
+      <p>
+        "Every pavement of these three diamonds is also a pile of cubes in the corner of a room. A cube may hop to a neighboring stack only if the stacks still descend like stairs. Of all the piles that allows, very nearly every one has six flat corners, so chance alone finds them."
+      </p>
+      <p>
+        "The white thread parts the tiles that have moved lately from those that haven't, and the fine rings show where it has been. At a boil, an edit also shakes the pile. Choose a gentler pace to sculpt it."
+      </p>
+      <shortcuts.Sheet commands={commands}/>
+      <footer><button on.click={@shows_help = false}>"Close"</button></footer>
+    </dialog.Dialog>
+  }
+}

@@ -1,0 +1,30 @@
+import test_tabs { css, open_tab, role }
+
+with test_tabs
+
+test "the arrow keys pour and scoop a handful" {
+  tab = open_tab("/")
+  tab.press("up")
+  expect tab.texts(css("#cubes")) == ["23,561"]
+  tab.press("down")
+  tab.press("down")
+  expect tab.texts(css("#cubes")) == ["23,095"]
+}
+
+test "keys go round the choices, and the panel follows them" {
+  tab = open_tab("/")
+  for key in ["h", "l", "l", "c", "c", "c", "c", "p", "b"] { tab.press(key) }
+  expect tab.texts(css("button[aria-pressed=true]")).filter(text => not text.is_empty())
+    == ["Scoop", "Still", "Ribbons", "36"]
+  expect tab.attribute("Harbor", "aria-pressed") == "true"
+  expect not tab.is_checked("Boundary")
+}
+
+test "the help explains the corners and lists the keys" {
+  tab = open_tab("/")
+  tab.click("Help")
+  expect tab.has_text(role(:dialog), "Why do the corners freeze?")
+  expect tab.has_text(role(:dialog), "Pour in a handful")
+  tab.click("Close")
+  expect tab.count(role(:dialog)) == 0
+}
