@@ -51,9 +51,9 @@ view Page() {
         on.mount={@screen = element}
         on.pointerdown={session.press(event)}
         on.pointermove={session.point(event)}
-        on.pointerup={session.release()}
-        on.pointercancel={session.leave()}
-        on.pointerleave={session.leave()}
+        on.pointerup={session.release(event)}
+        on.pointercancel={session.leave(event)}
+        on.pointerleave={session.leave(event)}
       ></canvas>
       if @has_gpu == false { <p class="notice">"This page needs WebGPU."</p> }
       if session.tour is some(tour) { <p class="caption" role="status">{tour.caption()}</p> }

@@ -15,10 +15,13 @@ import ./world { Refusal, World }
 
 pub const sides: List<Side> = [12, 24, 36, 48]
 
-pub var world = World(Outline.hexagon(36), :boil, new_seed())
-var hand = Hand()
+pub var world = World(Outline.hexagon(36), first_pace(), new_seed())
 pub var tool = Tool.pour
 pub var display = Display {}
+
+// The hand follows one pointer at a time, so that a second finger doesn't jerk it about.
+var hand = Hand()
+var held_pointer: Int? = none
 
 // The shape that the outline is on its way to.
 var goal: Shape? = none
@@ -26,15 +29,20 @@ var goal: Shape? = none
 pub var tour: Tour? = none
 
 // The tour starts by itself when this runs out, unless the viewer has taken over by then.
-var seconds_to_tour: F32? = 40
+var seconds_to_tour: F32? = if first_pace() == :boil { 40 } else { none }
 
 // This counts the fresh starts, each of which needs a clean picture.
 pub var starts = 0
 
 pub live side = @world.pile.outline.side
-pub live shape = Shape.all.first_where(one => one.outline(@side) == @world.pile.outline)
+pub live shape = if @goal is not none { @goal } else { @current_shape }
+live current_shape = Shape.all.first_where(one => one.outline(@side) == @world.pile.outline)
 pub live lit_corner = @hand.corner(@world.pile.outline)
 pub live pin_count = @world.pile.pin_count()
+
+fn first_pace() -> Pace {
+  if Window.matches_media("(prefers-reduced-motion: reduce)") { :drip } else { :boil }
+}
 
 fn new_seed() -> u32 { u32.wrap(Random.below(1_000_000_000)) }
 
@@ -45,14 +53,14 @@ pub fn start_over(new_side: Side) {
   @starts += 1
 }
 
-fn take_over() { (@goal, @tour, @seconds_to_tour) = (none, none, none) }
+fn take_over() { (@tour, @seconds_to_tour) = (none, none) }
 
 pub fn toggle_tour() {
   was_touring = @tour is not none
   take_over()
   if was_touring { return }
   @world.set_pace(:boil)
-  @tour = Tour()
+  (@tour, @goal) = (Tour(), none)
 }
 
 pub fn set_tool(chosen: Tool) { @tool = chosen }
@@ -107,16 +115,29 @@ fn place_under(event: PointerEvent) -> Vec2 {
 }
 
 pub fn press(event: PointerEvent) {
-  if event.button != 0 { return }
+  if event.button != 0 or @held_pointer is not none { return }
   take_over()
+  (@held_pointer, @goal) = (event.id, none)
   report(@hand.press(edit @world, place_under(event), @tool))
 }
 
-pub fn point(event: PointerEvent) { report(@hand.move_to(edit @world, place_under(event))) }
+pub fn point(event: PointerEvent) {
+  if is_followed(event) { report(@hand.move_to(edit @world, place_under(event))) }
+}
 
-pub fn release() { @hand.release() }
+pub fn release(event: PointerEvent) {
+  if not is_followed(event) { return }
+  @held_pointer = none
+  @hand.release()
+}
 
-pub fn leave() { @hand.leave() }
+pub fn leave(event: PointerEvent) {
+  if not is_followed(event) { return }
+  @held_pointer = none
+  @hand.leave()
+}
+
+fn is_followed(event: PointerEvent) -> Bool { @held_pointer is none or @held_pointer == event.id }
 
 fn report(refusal: Refusal?) {
   if refusal is some(reason) { explain(reason) }
