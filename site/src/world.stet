@@ -19,6 +19,9 @@ const time_period = 10 * tau
 
 const shake_seconds: F32 = 4
 
+// A slow device shuffles less, where catching up would only make its next frame slower still.
+const most_tries_per_frame = 120_000
+
 pub table Refusal | message: Str {
   full            | "No stack has room for another cube."
   empty           | "No stack has a cube to spare."
@@ -76,7 +79,7 @@ fn World.shake_for(edit self, seconds: F32) {
 fn World.tries_for(edit self, sweeps: F32) -> Size {
   @unseen_sweeps += sweeps
   @owed_tries += sweeps * F32(@pile.outline.side).powi(2)
-  take_whole(edit @owed_tries)
+  min(take_whole(edit @owed_tries), most_tries_per_frame)
 }
 
 fn World.cube_on(self, stack: Stack) -> Vec2 { top_of(stack, @pile.height(stack)) + vec2(0, 0.5) }
