@@ -26,11 +26,11 @@ test "a browser that has no GPU is told so" {
 test "a white thread comes in from the corner, and stops where the tiles move" {
   set_time_limit(5m)
   viewer = Viewer()
-  wait(600ms)
+  wait(1900ms)
   viewer.look()
   expect (viewer.thread_height() else 0.0) > 32.0
 
-  wait(6s)
+  wait(5s)
   viewer.look()
   expect 25.0 < (viewer.thread_height() else 0.0) < 32.0
 }

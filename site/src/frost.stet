@@ -12,14 +12,14 @@ const warming: F32 = 0.45
 const cooling: F32 = 0.12
 
 // `latest` is `warmth` after a blur, which rounds its edge, and `previous` is what that was before.
-// `age` counts the observations at which anything was going on.
+// `age` counts the observations, each weighted by how much shuffling it saw.
 pub type Frost {
   levels: List<Int>,
   warmth: List<F32>,
   pub readonly previous: List<F32>,
   pub readonly latest: List<F32>,
   pub readonly frozen_percent: Int = 0,
-  pub readonly age: Int = 0,
+  pub readonly age: F32 = 0,
 }
 
 // Nothing has been seen to stay still yet. The tips start coolest, so the frost creeps in from
@@ -39,12 +39,13 @@ fn levels_of(pile: Pile) -> List<Int> { for_each_vertex((u, v) => level(pile, u,
 // no chance to move hasn't shown that it's frozen, so a pause cools nothing.
 pub fn Frost.observe(edit self, pile: Pile, sweeps: F32) {
   levels = levels_of(pile)
-  kept = 1 - cooling * saturate(sweeps / 2)
+  weight = saturate(sweeps / 6)
+  kept = 1 - cooling * weight
   for at, edit warmth in @warmth {
     warmth = min(1, warmth * kept + (if levels[at] == @levels[at] { 0 } else { warming }))
   }
 
-  if sweeps > 0 or levels != @levels { @age += 1 }
+  @age += weight
   @levels = levels
   @previous = replace(edit @latest, blurred(@warmth, 1 + pile.outline.side / 16))
   @frozen_percent = @percent_frozen_in(pile)

@@ -1,13 +1,10 @@
 // The lasting layer. Every so often the boundary is inked where it lies, so that its past builds up
 // like the rings of a tree.
 import graphics { Grid }
-import shading { Rgb, Vec2, mix, smoothstep, srgb, vec2 }
+import shading { Rgb, Vec2, mix, smoothstep, vec2, white }
 import ./frontier { Climate, climate_at }
 
 const resolution = 1024
-
-const fresh = srgb(0xffffff)
-const aged = srgb(0xbfefff)
 
 // The ink covers the square around the hexagon, and each cell has from 0 to 1 of it.
 pub type Rings { pub readonly ink: Grid<F32> }
@@ -26,7 +23,9 @@ pub fn Rings.add(edit self, climates: Grid<Climate>, side: F32) {
 // ones last for minutes.
 fn faded(ink: F32) -> F32 { ink * (0.99 - 0.15 * ink * ink) }
 
+// A fresh ring is white. An old one only brightens its tiles, or many of them would turn the colors
+// milky.
 pub fn with_rings(color: Rgb, rings: Grid<F32>, place: Vec2, side: F32) -> Rgb {
   ink = rings.sample(place / (2 * side) + 0.5, mix)
-  color.mix(aged.mix(fresh, ink), ink * 0.65)
+  (color * (1 + ink * 0.9)).mix(white, ink * ink * 0.7)
 }

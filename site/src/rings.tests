@@ -25,6 +25,6 @@ test "a ring stays, a little fainter, after the boundary has moved on" {
 
 test "a ring can still be seen three minutes later" {
   var ink: F32 = 1
-  for _ in 0..90 { ink = faded(ink) }
+  for _ in 0..72 { ink = faded(ink) }
   expect 0.08 < ink < 0.2
 }

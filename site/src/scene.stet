@@ -17,7 +17,7 @@ import ./spots { Spot, Spots }
 import ./surface { sight_at }
 import ./world { World }
 
-const glimpses_per_ring = 4
+const glimpses_per_ring = 5
 
 // The viewer's choices that change only the picture.
 pub data Display { look: Look = :cubes, theme: Theme = :harbor, shows_boundary: Bool = true }
@@ -68,8 +68,9 @@ fn Scene.follow(edit self, world: World) {
 
   @spots.animate(world.glimpses.progress, world.time)
   @frontier.animate(world.glimpses.progress)
-  if @ring_count != world.frost.age / glimpses_per_ring {
-    @ring_count = world.frost.age / glimpses_per_ring
+  rings_due = world.frost.age.to_int_clamped() / glimpses_per_ring
+  if @ring_count != rings_due {
+    @ring_count = rings_due
     @rings.add(@frontier.climates, F32(world.pile.outline.side))
   }
 }

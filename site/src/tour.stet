@@ -3,7 +3,7 @@ import shading { direction }
 import ./shapes { Shape }
 import ./world { World, take_whole }
 
-const rest_seconds: F32 = 16
+const rest_seconds: F32 = 22
 
 // `percent` is how much of the whole room the cubes fill.
 table Stop  | shape: Shape | percent: Int | caption: Str {
