@@ -10,7 +10,7 @@ import ./world { Refusal, World, take_whole }
 pub table Tool | label: Str | hint: Str {
   pour         | "Pour"     | "Hold on the pavement to pour cubes in."
   scoop        | "Scoop"    | "Hold on the pavement to scoop cubes out."
-  pin          | "Pin"      | "Click or drag to pin stacks, or start on a pin to pull them out."
+  pin          | "Pin"      | "Click or drag to pin stacks, and again to unpin."
 }
 
 type Grip = open | flowing(Flow) | pinning(is_pinned: Bool) | dragging(Corner)

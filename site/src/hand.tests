@@ -1,9 +1,34 @@
+import shading { vec2 }
 import test_tabs { css, wait }
+import ./outline { Stack }
 import ./viewer { Viewer }
 
-with test_tabs
+type Gesture = press(Tool, i8, i8) | move(i8, i8) | release | pause
 
-test "a tap pours one cube, and holding pours a stream, all of which are in the picture" {
+// Gestures reach well outside the pavement, and onto its handles.
+test "whatever a hand does, a stack keeps its height for as long as it's pinned" (
+  gestures: List<Gesture>,
+) {
+  var world = World(Outline.hexagon(4), :boil, 1), hand = Hand()
+  world.set_pin_near(vec2(0, 0), true)
+  for gesture in gestures {
+    before = copy world.pile
+    match gesture {
+      :press(tool, x, y) => _ = hand.press(edit world, vec2(F32(x), F32(y)) / 20, tool)
+      :move(x, y) => _ = hand.move_to(edit world, vec2(F32(x), F32(y)) / 20)
+      :release => hand.release()
+      :pause => _ = hand.hold(edit world, 2)
+    }
+
+    for at in 0..16 {
+      stack = Stack { x: at / 4, y: at % 4 }
+      if before.is_pinned(stack) { expect world.pile.height(stack) == before.height(stack) }
+    }
+  }
+}
+
+test "a tap pours one cube, and holding pours a stream, all of which are in the picture"
+    with test_tabs {
   set_time_limit(5m)
   viewer = Viewer.small()
   viewer.tab.click("Boundary")
@@ -21,7 +46,7 @@ fn has_cubes_beside(viewer: Viewer) -> Bool {
   List.filled_by(8, k => viewer.hue_at(-6.6, 6.6, 6.0 - F64(k) * 0.1)).any(hue => hue != :dark)
 }
 
-test "poured cubes are seen to fall, even from outside the pavement" {
+test "poured cubes are seen to fall, even from outside the pavement" with test_tabs {
   set_time_limit(5m)
   viewer = Viewer.small()
   viewer.point_at(-6.8, 6.8, 0.0)
@@ -39,7 +64,7 @@ test "poured cubes are seen to fall, even from outside the pavement" {
     .all(hue => hue == :dark)
 }
 
-test "scooping empties the room to its walls and floor, and then is refused" {
+test "scooping empties the room to its walls and floor, and then is refused" with test_tabs {
   set_time_limit(5m)
   viewer = Viewer.small()
   viewer.tab.click("Still")

@@ -160,9 +160,15 @@ view Sizes() {
 
 view Footer() {
   <footer>
-    <Switch label="Boundary" is_on={session.display.shows_boundary} on.flip={session.toggle_boundary()}/>
+    <Switch
+      label="Boundary"
+      is_on={session.display.shows_boundary}
+      on.flip={session.toggle_boundary()}
+    />
     <Switch label="Tour" is_on={session.tour is not none} on.flip={session.toggle_tour()}/>
-    <button class="link end" on.click={open_help()}><Icon name={icons.circle_question_mark}/>"Help"</button>
+    <button class="link end" on.click={open_help()}>
+      <Icon name={icons.circle_question_mark}/>"Help"
+    </button>
   </footer>
 }
 

@@ -68,7 +68,12 @@ pub fn Pile.set_pin(edit self, stack: Stack, is_pinned: Bool) {
 
 pub fn Pile.pin_count(self) -> Size { @pins.count(is_pinned => is_pinned) }
 
-pub fn Pile.unpin_all(edit self) { @pins.fill(false) }
+pub fn Pile.unpin_all(edit self) {
+  claim every stack: Stack { not @is_pinned(stack) }
+  claim @heights == old @heights and @outline == old @outline
+
+  @pins.fill(false)
+}
 
 // Whether `after` is a later state of `before` in which the pins have held.
 pub spec fn keeps_pins(before: Pile, after: Pile) -> Bool {
@@ -116,6 +121,8 @@ pub fn Pile.remove(edit self, stack: Stack) -> Bool {
 
 // Whether two squares of the floor touch, along a side or at a corner.
 pub inline fn are_neighbors(a: Stack, b: Stack) -> Bool {
+  claim result == (a != b and a.x - 1 <= b.x <= a.x + 1 and a.y - 1 <= b.y <= a.y + 1)
+
   max((a.x - b.x).abs(), (a.y - b.y).abs()) == 1
 }
 
@@ -138,6 +145,8 @@ pub fn Pile.toss(edit self, from: Stack, to: Stack) -> Bool {
 
   if from == to or not @remove(from) { return false }
   if @add(to) { return true }
+
+  // The cube's own place always takes it back.
   _ = @add(from)
   false
 }

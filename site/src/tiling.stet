@@ -54,6 +54,8 @@ pub fn level(pile: Pile, u: Coordinate, v: Coordinate) -> Int {
 // The tile that covers a triangle. It's a face of the nearest of the cubes behind its vertices.
 pub fn tile_at(pile: Pile, triangle: Triangle) -> Tile {
   claim is_exposed(pile, result) and covers(result, triangle)
+  claim never panics
+  claim terminates
 
   (u, v) = (triangle.u, triangle.v)
   (side_u, side_v) = if triangle.points_right { (u + 1, v) } else { (u, v + 1) }
