@@ -1,5 +1,5 @@
-import test_tabs { open_tab, wait }
-import ./viewer { Viewer }
+import test_tabs { TestColor, open_tab, wait }
+import ./viewer { Viewer, hue_of }
 
 with test_tabs
 
@@ -84,4 +84,33 @@ test "Shake rearranges a still pavement, and keeps its cubes" {
   wait(2s)
   viewer.settle()
   expect viewer.middle() != before and viewer.figure("cubes") == 864
+}
+
+// These points go along a joint between the tiles of the blue corner.
+fn along_joint(viewer: Viewer) -> List<TestColor> {
+  List.filled_by(30, k => viewer.color_at(0.0, 11.0, 11.8 - F64(k) * 0.03))
+}
+
+// This crosses the blue corner, which has hardly any red of its own.
+fn has_pale_line(viewer: Viewer) -> Bool {
+  steps = List.filled_by(70, k => 11.0 - F64(k) * 0.03)
+  steps.any(step => viewer.color_at(0.0, step, step).r > 90)
+}
+
+test "a frozen corner's joints close, and starting over opens them and wipes the rings" {
+  set_time_limit(5m)
+  viewer = Viewer.unshuffled()
+  viewer.tab.click("Tiles")
+  viewer.look()
+  expect along_joint(viewer).count(color => hue_of(color) == :dark) > 10
+
+  viewer.tab.click("Boil")
+  wait(9s)
+  viewer.settle()
+  expect along_joint(viewer).all(color => hue_of(color) != :dark) and has_pale_line(viewer)
+
+  viewer.tab.click("Start over with a side of 12")
+  viewer.look()
+  expect not has_pale_line(viewer)
+  expect along_joint(viewer).count(color => hue_of(color) == :dark) > 10
 }
