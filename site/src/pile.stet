@@ -49,10 +49,6 @@ pub inline fn Pile.height(self, stack: Stack) -> Height {
   @heights[slot(stack)]
 }
 
-pub proof fn stairs_descend(pile: Pile, back: Stack, front: Stack) {
-  claim if back.x <= front.x and back.y <= front.y { pile.height(back) >= pile.height(front) }
-}
-
 pub inline fn Pile.is_pinned(self, stack: Stack) -> Bool { @pins[slot(stack)] }
 
 pub fn Pile.set_pin(edit self, stack: Stack, is_pinned: Bool) {

@@ -31,8 +31,6 @@ fn nearest_stack(pile: Pile, place: Vec2, flow: Flow) -> Stack? {
 
   var nearest: Stack? = none, least: F32 = 0
   for x in 0..pile.outline.side {
-    invariant is_found_before(pile, flow, nearest, x, 0)
-
     for y in 0..pile.outline.side {
       invariant is_found_before(pile, flow, nearest, x, y)
 

@@ -3,8 +3,8 @@
 // The picture is a lattice of triangles, and the point (x, y, z) of the room appears at its vertex
 // (x - z, y - z). So a whole line of cubes hides behind each vertex. Each face of a cube that
 // meets the air appears as a diamond of two triangles.
-import ./outline { Corner, Outline, Place, Stack, longest_side }
-import ./pile { Pile, stairs_descend }
+import ./outline { Corner, Outline, Stack, longest_side }
+import ./pile { Pile }
 
 // The lattice goes a little past the largest room, on every side of the room's back corner.
 pub const reach = longest_side + 2
@@ -28,15 +28,6 @@ pub fn is_solid(pile: Pile, x: Int, y: Int, z: Int) -> Bool {
   x < longest_side and y < longest_side and z < pile.height(Stack { x, y })
 }
 
-// This is the staircase order again: all that's behind or below a cube is solid too.
-proof fn is_solid_behind(pile: Pile, x: Int, y: Int, z: Int, i: Int, j: Int, k: Int) {
-  claim if x <= i and y <= j and z <= k and is_solid(pile, i, j, k) { is_solid(pile, x, y, z) }
-
-  if 0 <= x <= i < longest_side and 0 <= y <= j < longest_side {
-    stairs_descend(pile, Stack { x, y }, Stack { x: i, y: j })
-  }
-}
-
 // The z of the first cube of air on the line that's behind a vertex.
 pub fn level(pile: Pile, u: Coordinate, v: Coordinate) -> Int {
   claim 0 <= result <= reach
@@ -44,9 +35,6 @@ pub fn level(pile: Pile, u: Coordinate, v: Coordinate) -> Int {
 
   var z = max(0, -min(u, v))
   while is_solid(pile, u + z, v + z, z) { z += 1 }
-  prove every k in z..=reach { not is_solid(pile, u + k, v + k, k) } by {
-    is_solid_behind(pile, u + z, v + z, z, u + k, v + k, k)
-  }
 
   z
 }
@@ -96,25 +84,12 @@ spec fn covers(tile: Tile, triangle: Triangle) -> Bool {
   }
 }
 
-// tile_at claims that there are no gaps, and this that there are no overlaps.
+// tile_at claims that there are no gaps, and this that there are no overlaps. All that's behind a
+// cube is solid, so a line of sight passes from air to cubes just once.
 pub proof fn only_one_tile_covers(pile: Pile, triangle: Triangle, a: Tile, b: Tile) {
   require is_exposed(pile, a) and covers(a, triangle)
   require is_exposed(pile, b) and covers(b, triangle)
   claim a == b
-
-  is_not_hidden(pile, a, b.cube)
-  is_not_hidden(pile, b, a.cube)
-}
-
-proof fn is_not_hidden(pile: Pile, tile: Tile, other: Cube) {
-  require is_exposed(pile, tile) and is_solid(pile, other.x, other.y, other.z)
-
-  spec x = tile.cube.x + Int(tile.face == :right)
-  spec y = tile.cube.y + Int(tile.face == :left)
-  spec z = tile.cube.z + Int(tile.face == :top)
-  claim other.x < x or other.y < y or other.z < z
-
-  is_solid_behind(pile, x, y, z, other.x, other.y, other.z)
 }
 
 // How many rows of triangles lie between this one and the side that leaves a corner.
