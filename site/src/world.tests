@@ -24,3 +24,10 @@ test "an edit shakes the pile for a few seconds, but only at a boil" {
   expect not world.is_shaking() and world.flights.is_empty()
   expect world.pile.cubes == 108 + 5
 }
+
+test "a poured cube flies down from above the place, and a scooped one flies up to it" {
+  var world = World(Outline.hexagon(12), :still, 1)
+  expect world.flow(:pour, vec2(2, 0), 1) is none and world.flow(:scoop, vec2(2, 0), 1) is none
+  expect world.flights[0].from == vec2(2, -6) and world.flights[0].to.y > -5
+  expect world.flights[1].to == vec2(2, -6) and world.flights[1].from.y > -5
+}
