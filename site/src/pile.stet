@@ -17,6 +17,7 @@ pub type Pile {
   claim @cubes == @heights.sum()
   claim descends(@heights)
   claim is_inside(@heights, @outline)
+  claim every method { keeps_pinned_heights(old self, self) }
 
 // The staircase order: no stack is taller than any that's behind it.
 spec fn descends(heights: [Int]) -> Bool {
@@ -33,6 +34,9 @@ spec fn is_inside(heights: [Int], outline: Outline) -> Bool {
 
 // An even slope that about half fills the room. As tiles, it's the tumbling blocks of a quilt.
 pub fn Pile.sloped(outline: Outline) -> Pile {
+  claim result.outline == outline
+  claim every stack: Stack { not result.is_pinned(stack) }
+
   heights = List<Height>.filled_by(stack_count, at => {
     stack = stack_at(at)
     outline.fit(stack, outline.side * 3 / 2 - 1 - stack.x - stack.y)
@@ -47,6 +51,11 @@ pub inline fn Pile.height(self, stack: Stack) -> Height {
   claim @outline.least(stack) <= result <= @outline.most(stack)
 
   @heights[slot(stack)]
+}
+
+// The staircase order again, by what callers can read.
+pub proof fn stairs_descend(pile: Pile, back: Stack, front: Stack) {
+  claim if back.x <= front.x and back.y <= front.y { pile.height(back) >= pile.height(front) }
 }
 
 pub inline fn Pile.is_pinned(self, stack: Stack) -> Bool { @pins[slot(stack)] }
@@ -71,12 +80,17 @@ pub fn Pile.unpin_all(edit self) {
   @pins.fill(false)
 }
 
-// Whether `after` is a later state of `before` in which the pins have held.
-pub spec fn keeps_pins(before: Pile, after: Pile) -> Bool {
+// Whether each stack that was pinned is as tall as it was. Pins may have been set or pulled.
+pub spec fn keeps_pinned_heights(before: Pile, after: Pile) -> Bool {
   every stack: Stack {
-    after.is_pinned(stack) == before.is_pinned(stack)
-      and if before.is_pinned(stack) { after.height(stack) == before.height(stack) }
+    if before.is_pinned(stack) { after.height(stack) == before.height(stack) }
   }
+}
+
+// The same, and no pin has been set or pulled.
+pub spec fn keeps_pins(before: Pile, after: Pile) -> Bool {
+  keeps_pinned_heights(before, after)
+    and every stack: Stack { after.is_pinned(stack) == before.is_pinned(stack) }
 }
 
 spec fn Pile.allows(self, heights: [Int]) -> Bool {
@@ -136,8 +150,18 @@ pub fn Pile.move(edit self, from: Stack, to: Stack) -> Bool {
 
 // The same for two stacks that may be any distance apart.
 pub fn Pile.toss(edit self, from: Stack, to: Stack) -> Bool {
+  spec wanted = changed(changed(old @heights, from, -1), to, 1)
+  spec is_held = old (@is_pinned(from) or @is_pinned(to))
+  claim result == (from != to and not is_held and @allows(wanted))
+  claim if result { @heights == wanted } else { identical(self, old self) }
   claim @cubes == old @cubes and @outline == old @outline
   claim keeps_pins(old self, self)
+
+  // This says the same by what callers can read, so it doesn't rest on `changed` or `slot`.
+  claim every stack: Stack {
+    @height(stack) - (old self).height(stack)
+      == if result { Int(stack == to) - Int(stack == from) } else { 0 }
+  }
 
   if from == to or not @remove(from) { return false }
   if @add(to) { return true }
@@ -176,6 +200,8 @@ pub fn Pile.reshape(edit self, outline: Outline) -> Bool {
 
 // A new cube has to lean on the two stacks behind it, or on the walls.
 pub inline fn Pile.has_room_on(self, stack: Stack) -> Bool {
+  claim result == (not @is_pinned(stack) and @allows(changed(@heights, stack, 1)))
+
   (x, y, height) = (stack.x, stack.y, @height(stack))
   (x == 0 or @height(Stack { x: x - 1, y }) > height)
     and (y == 0 or @height(Stack { x, y: y - 1 }) > height)
@@ -185,6 +211,8 @@ pub inline fn Pile.has_room_on(self, stack: Stack) -> Bool {
 
 // A cube is loose if the two stacks in front don't lean on it.
 pub inline fn Pile.has_loose_cube_on(self, stack: Stack) -> Bool {
+  claim result == (not @is_pinned(stack) and @allows(changed(@heights, stack, -1)))
+
   (x, y, height) = (stack.x, stack.y, @height(stack))
   (x == longest_side - 1 or @height(Stack { x: x + 1, y }) < height)
     and (y == longest_side - 1 or @height(Stack { x, y: y + 1 }) < height)

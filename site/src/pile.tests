@@ -50,6 +50,19 @@ test "a cube moves only to a neighbor, and a refused move puts it back" {
   expect rows(pile) == ["4 4 3 2", "4 3 1 1", "3 3 1 0", "2 1 0 0"]
 }
 
+test "a cube is tossed any distance, but not onto its own stack, an overhang or a pin" {
+  var pile = small_pile()
+  (left, right) = (Stack { x: 0, y: 3 }, Stack { x: 3, y: 0 })
+  expect not pile.toss(left, left) and not pile.toss(left, Stack { x: 3, y: 3 })
+  expect pile == small_pile()
+  expect pile.toss(left, right)
+  expect rows(pile) == ["4 4 3 1", "4 3 2 1", "3 2 1 0", "3 1 0 0"]
+
+  pile.set_pin(left, true)
+  before = copy pile
+  expect not pile.toss(right, left) and pile == before
+}
+
 test "reshaping fills and trims just the stacks that the bites reach" {
   var pile = small_pile()
   expect pile.reshape(pile.outline.with_bite(:top, 2, 2).with_bite(:bottom, 2, 2))

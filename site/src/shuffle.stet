@@ -12,6 +12,10 @@ pub fn shuffle(edit pile: Pile, edit dice: Dice, tries: Size) -> Size {
   claim pile.cubes == old pile.cubes and pile.outline == old pile.outline
   claim keeps_pins(old pile, pile)
 
+  // Cubes move only between neighbors.
+  claim never uses Pile.add except [Pile.move]
+  claim never uses Pile.remove except [Pile.move]
+
   side = pile.outline.side
   var moves = 0
   for _ in 0..tries {
