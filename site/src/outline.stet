@@ -43,16 +43,52 @@ pub fn Outline.with_bite(self, corner: Corner, before: Int, after: Int) -> Outli
   Outline { side: @side, bites }
 }
 
-// The outline whose bites are each one tile nearer to the goal's.
-pub fn Outline.step_toward(self, goal: Outline) -> Outline {
-  var next = self
-  for corner in Corner.all {
-    (bite, wanted) = (@bite(corner), goal.bite(corner))
-    before = wanted.before.clamp(bite.before - 1, bite.before + 1)
-    next = next.with_bite(corner, before, wanted.after.clamp(bite.after - 1, bite.after + 1))
+// A bite gives back all that it has to before it takes any more. If it did both at once, it could
+// sweep over a stack that neither its old shape nor its new one touches.
+fn Bite.step_toward(self, goal: Bite) -> Bite {
+  claim result.is_within(self) or result.is_within(goal)
+  claim result.steps_to(goal) == max(0, @steps_to(goal) - 1)
+
+  if @is_within(goal) {
+    return Bite { before: min(@before + 1, goal.before), after: min(@after + 1, goal.after) }
   }
 
-  next
+  Bite { before: @before - Int(@before > goal.before), after: @after - Int(@after > goal.after) }
+}
+
+fn Bite.is_within(self, other: Bite) -> Bool { @before <= other.before and @after <= other.after }
+
+spec fn Bite.steps_to(self, goal: Bite) -> Int {
+  (before, after) = (goal.before - @before, goal.after - @after)
+  max(0, max(-before, -after)) + max(0, max(before, after))
+}
+
+// How many steps it takes for the slowest corner to get there.
+pub spec fn Outline.steps_to(self, goal: Outline) -> Int {
+  max(
+    max(@steps_at(:top, goal), max(@steps_at(:upper_right, goal), @steps_at(:lower_right, goal))),
+    max(@steps_at(:bottom, goal), max(@steps_at(:lower_left, goal), @steps_at(:upper_left, goal))),
+  )
+}
+
+spec fn Outline.steps_at(self, corner: Corner, goal: Outline) -> Int {
+  @bite(corner).steps_to(goal.bite(corner))
+}
+
+// The outline whose bites are each one tile nearer to the goal's.
+pub fn Outline.step_toward(self, goal: Outline) -> Outline {
+  require goal.side == @side
+  claim result.side == @side and result.steps_to(goal) == max(0, @steps_to(goal) - 1)
+
+  // A height that both this outline and the goal allow is allowed all the way.
+  claim every stack: Stack {
+    result.least(stack) <= max(@least(stack), goal.least(stack))
+      and result.most(stack) >= min(@most(stack), goal.most(stack))
+  }
+
+  var bites = @bites
+  for at in 0..6 { bites[at] = @bites[at].step_toward(goal.bites[at]) }
+  Outline { side: @side, bites }
 }
 
 pub fn Outline.has(self, stack: Stack) -> Bool { stack.x < @side and stack.y < @side }
@@ -85,6 +121,8 @@ pub fn Outline.most(self, stack: Stack) -> Height {
 pub fn Outline.fit(self, stack: Stack, height: Int) -> Height {
   claim @least(stack) <= result <= @most(stack)
   claim if @least(stack) <= height <= @most(stack) { result == height }
+  claim if height < @least(stack) { result == @least(stack) }
+  claim if height > @most(stack) { result == @most(stack) }
 
   height.clamp(@least(stack), @most(stack))
 }

@@ -30,3 +30,14 @@ test "the other three close a block off" {
 test "a bite stops at the corner, and at the middle of a side" {
   expect Outline.hexagon(9).with_bite(:top, -3, 70).bite(:top) == Bite { before: 0, after: 4 }
 }
+
+test "a bite that changes its shape shrinks before it grows" {
+  goal = Outline.hexagon(12).with_bite(:top, 4, 5)
+  var outline = Outline.hexagon(12).with_bite(:top, 6, 3), bites = List<(Int, Int)>()
+  while outline != goal {
+    outline = outline.step_toward(goal)
+    bites.push((outline.bite(:top).before, outline.bite(:top).after))
+  }
+
+  expect bites == [(5, 3), (4, 3), (4, 4), (4, 5)]
+}

@@ -171,15 +171,27 @@ pub fn Pile.toss(edit self, from: Stack, to: Stack) -> Bool {
   false
 }
 
+// Whether an outline would leave every pinned stack as it is.
+pub spec fn Pile.pins_allow(self, outline: Outline) -> Bool {
+  every stack: Stack {
+    if @is_pinned(stack) { outline.least(stack) <= @height(stack) <= outline.most(stack) }
+  }
+}
+
+// Whether each stack has gone only part or all of the way to where the goal would put it. So one
+// that the goal allows hasn't changed, and once the outline is the goal, each is just there.
+pub spec fn is_fitted_toward(before: Pile, after: Pile, goal: Outline) -> Bool {
+  every stack: Stack {
+    min(before.height(stack), goal.most(stack))
+      <= after.height(stack)
+      <= max(before.height(stack), goal.least(stack))
+  }
+}
+
 // Trims and fills the stacks to fit a new outline, unless that would change a pinned one.
 pub fn Pile.reshape(edit self, outline: Outline) -> Bool {
   spec before = old self
-  claim result == every stack: Stack {
-    if before.is_pinned(stack) {
-      outline.fit(stack, before.height(stack)) == before.height(stack)
-    }
-  }
-
+  claim result == before.pins_allow(outline)
   claim if result {
     @outline == outline
       and every stack: Stack { @height(stack) == outline.fit(stack, before.height(stack)) }

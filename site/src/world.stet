@@ -7,7 +7,7 @@ import ./frost { Frost }
 import ./glimpses { Glimpses }
 import ./outline { Outline, Stack }
 import ./pace { Pace }
-import ./pile { Pile, keeps_pins }
+import ./pile { Pile, is_fitted_toward, keeps_pins }
 import ./pins { pin_near, stack_near }
 import ./plane { top_of }
 import ./pouring { Flow, flow_near }
@@ -130,14 +130,36 @@ pub fn World.unpin_all(edit self) {
   @jolt()
 }
 
+// What holds after any number of steps toward an outline. They're refused only if the goal itself
+// would change a pinned stack, and they change no stack that the goal wouldn't.
+pub spec fn has_reshaped(before: Pile, after: Pile, goal: Outline, refusal: Refusal?) -> Bool {
+  keeps_pins(before, after)
+    and is_fitted_toward(before, after, goal)
+    and after.outline.side == before.outline.side
+    and (refusal is none or (refusal == :pinned and not before.pins_allow(goal)))
+}
+
 // Moves the outline toward a goal, a tile at a time, so that it gets as far as the pins allow.
 pub fn World.reshape(edit self, goal: Outline, most_steps: Size) -> Refusal? {
-  claim keeps_pins(old @pile, @pile)
+  require goal.side == @pile.outline.side
+  spec before = old @pile
+  claim has_reshaped(before, @pile, goal, result)
 
-  for _ in 0..most_steps {
-    next = @pile.outline.step_toward(goal)
-    if next == @pile.outline { break }
-    if not @pile.reshape(next) { return :pinned }
+  // Unless it's refused, it takes every step that it may, and a side's worth is always enough.
+  claim if result is none {
+    @pile.outline.steps_to(goal) == max(0, before.outline.steps_to(goal) - most_steps)
+  }
+
+  claim if most_steps >= goal.side {
+    (result is none) == before.pins_allow(goal) and (result is none) == (@pile.outline == goal)
+  }
+
+  for step in 0..most_steps {
+    invariant has_reshaped(before, @pile, goal, none)
+    invariant @pile.outline.steps_to(goal) == before.outline.steps_to(goal) - step
+
+    if @pile.outline == goal { break }
+    if not @pile.reshape(@pile.outline.step_toward(goal)) { return :pinned }
     @jolt()
   }
 
@@ -146,6 +168,9 @@ pub fn World.reshape(edit self, goal: Outline, most_steps: Size) -> Refusal? {
 
 // The same, at a speed that takes the deepest bite in about a second.
 pub fn World.glide(edit self, goal: Outline, seconds: F32) -> Refusal? {
+  require goal.side == @pile.outline.side
+  claim has_reshaped(old @pile, @pile, goal, result)
+
   @owed_steps += F32(goal.side) / 2 * seconds
   @reshape(goal, take_whole(edit @owed_steps))
 }

@@ -1,3 +1,5 @@
+import ./shapes { Shape }
+
 fn World.run(edit self, seconds: Int) {
   for _ in 0..seconds * 60 { @step(1.0 / 60.0) }
 }
@@ -30,4 +32,29 @@ test "a poured cube flies down from above the place, and a scooped one flies up 
   expect world.flow(:pour, vec2(2, 0), 1) is none and world.flow(:scoop, vec2(2, 0), 1) is none
   expect world.flights[0].from == vec2(2, -6) and world.flights[0].to.y > -5
   expect world.flights[1].to == vec2(2, -6) and world.flights[1].from.y > -5
+}
+
+fn World.pin(edit self, stack: Stack) { @pile.set_pin(stack, true) }
+
+// At the top corner, the bite goes from 6 by 3 to 4 by 4. One of 5 by 4 would reach this stack.
+test "a pinwheel becomes a star past a pin that neither of them touches" {
+  var world = World(Shape.pinwheel.outline(12), :still, 1)
+  (stack, star) = (Stack { x: 3, y: 4 }, Shape.star.outline(12))
+  world.pin(stack)
+  expect world.pile.height(stack) == 10
+  for _ in 0..60 { expect world.glide(star, 1.0 / 60.0) is none }
+  expect world.pile.outline == star and world.pile.height(stack) == 10
+}
+
+test "going from shape to shape ends as it would in one jump, wherever a pin is" {
+  (from, to) = (Shape.all[each(0..6)].outline(12), Shape.all[each(0..6)].outline(12))
+  start = World(from, :still, 1)
+  for at in 0..144 by 5 {
+    var world = copy start
+    world.pin(Stack { x: at / 12, y: at % 12 })
+    var jumped = copy world.pile
+    is_allowed = jumped.reshape(to)
+    expect (world.reshape(to, 12) is none) == is_allowed
+    if is_allowed { expect world.pile == jumped }
+  }
 }
