@@ -93,6 +93,20 @@ pub spec fn keeps_pins(before: Pile, after: Pile) -> Bool {
     and every stack: Stack { after.is_pinned(stack) == before.is_pinned(stack) }
 }
 
+// Whether nothing has changed but the pins.
+pub spec fn keeps_cubes(before: Pile, after: Pile) -> Bool {
+  after.cubes == before.cubes
+    and after.outline == before.outline
+    and every stack: Stack { after.height(stack) == before.height(stack) }
+}
+
+// Whether pins have only been set, or only been pulled.
+pub spec fn has_only_pinned(before: Pile, after: Pile, is_pinned: Bool) -> Bool {
+  keeps_cubes(before, after) and every stack: Stack {
+    after.is_pinned(stack) == before.is_pinned(stack) or after.is_pinned(stack) == is_pinned
+  }
+}
+
 spec fn Pile.allows(self, heights: [Int]) -> Bool {
   descends(heights) and is_inside(heights, @outline)
 }

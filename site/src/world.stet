@@ -7,10 +7,12 @@ import ./frost { Frost }
 import ./glimpses { Glimpses }
 import ./outline { Outline, Stack }
 import ./pace { Pace }
-import ./pile { Pile, is_fitted_toward, keeps_pins }
+import ./pile {
+  Pile, has_only_pinned, is_fitted_toward, keeps_cubes, keeps_pinned_heights, keeps_pins,
+}
 import ./pins { pin_near, stack_near }
 import ./plane { top_of }
-import ./pouring { Flow, flow_near }
+import ./pouring { Flow, flow_near, has_only_flowed, is_blocked }
 import ./shuffle { shake, shuffle }
 
 // `time` goes round in this many seconds, so that an F32 keeps it precise however long the page
@@ -43,16 +45,20 @@ pub type World {
   unseen_sweeps: F32 = 0,
   dice: Dice,
 }
+  // These cover each method that's added later, too.
+  claim every method { keeps_pinned_heights(old @pile, @pile) }
+  claim every method except [set_pin_near, unpin_all] { keeps_pins(old @pile, @pile) }
+  claim every method except [flow, reshape, glide] { @pile.cubes == old @pile.cubes }
+  claim every method except [reshape, glide] { @pile.outline == old @pile.outline }
 
 pub fn World.new(outline: Outline, pace: Pace, seed: u32) -> World {
+  claim result.pile.outline == outline and every stack: Stack { not result.pile.is_pinned(stack) }
+
   pile = Pile.sloped(outline)
   World { pace, glimpses: Glimpses(pile), frost: Frost(pile), pile, dice: Dice(seed) }
 }
 
 pub fn World.step(edit self, seconds: F32) {
-  claim @pile.cubes == old @pile.cubes and @pile.outline == old @pile.outline
-  claim keeps_pins(old @pile, @pile)
-
   @time = modulo(@time + seconds, time_period)
   fly(edit @flights, seconds)
   if @is_shaking() { @shake_for(seconds) } else { @shuffle_for(seconds) }
@@ -97,11 +103,22 @@ fn World.jolt(edit self) {
 
 // Pours or scoops some cubes, scattered around a place.
 pub fn World.flow(edit self, flow: Flow, place: Vec2, count: Size) -> Refusal? {
-  claim keeps_pins(old @pile, @pile)
+  spec before = old @pile
+  claim has_only_flowed(before, @pile, flow)
+
+  // Every cube flows, unless there comes a point at which none can.
+  claim match result {
+    none => @pile.cubes == before.cubes + count * flow.change
+    some(refusal) => 0 <= (@pile.cubes - before.cubes) * flow.change < count
+      and is_blocked(@pile, flow)
+      and refusal == if flow == :pour { :full } else { :empty }
+  }
 
   side = F32(@pile.outline.side)
   spout = place - vec2(0, side * 0.5)
   for k in 0..count {
+    invariant has_only_flowed(before, @pile, flow) and @pile.cubes == before.cubes + k * flow.change
+
     aim = place + direction(@dice.fraction() * tau) * (@dice.fraction().sqrt() * side * 0.25)
     stack = flow_near(edit @pile, aim, flow) else return if flow == :pour { :full } else { :empty }
     @jolt()
@@ -115,6 +132,13 @@ pub fn World.flow(edit self, flow: Flow, place: Vec2, count: Size) -> Refusal? {
 
 // Pins the stack that's nearest to a place, or pulls out the nearest pin.
 pub fn World.set_pin_near(edit self, place: Vec2, is_pinned: Bool) {
+  claim has_only_pinned(old @pile, @pile, is_pinned)
+  claim every stack: Stack {
+    nearest = if is_pinned { stack_near(old @pile, place) } else { pin_near(old @pile, place) }
+    @pile.is_pinned(stack)
+      == if nearest == stack { is_pinned } else { (old @pile).is_pinned(stack) }
+  }
+
   if is_pinned {
     if stack_near(@pile, place) is some(stack) { @pile.set_pin(stack, true) }
     return
@@ -126,6 +150,8 @@ pub fn World.set_pin_near(edit self, place: Vec2, is_pinned: Bool) {
 }
 
 pub fn World.unpin_all(edit self) {
+  claim keeps_cubes(old @pile, @pile) and every stack: Stack { not @pile.is_pinned(stack) }
+
   @pile.unpin_all()
   @jolt()
 }

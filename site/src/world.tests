@@ -58,3 +58,12 @@ test "going from shape to shape ends as it would in one jump, wherever a pin is"
     if is_allowed { expect world.pile == jumped }
   }
 }
+
+test "a stream flows for as long as it can, and then says why it stopped" {
+  var world = World(Outline.hexagon(4), :still, 1)
+  expect world.flow(:pour, Vec2.zero(), 32) is none and world.pile.cubes == 64
+  expect world.flow(:pour, Vec2.zero(), 1) == :full
+
+  world.pin(Stack { x: 0, y: 1 })
+  expect world.flow(:scoop, Vec2.zero(), 64) == :empty and world.pile.cubes == 8
+}
