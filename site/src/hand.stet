@@ -2,9 +2,9 @@
 import shading { Vec2, mix, saturate }
 import ./handles { corner_near, dragged }
 import ./outline { Corner, Outline, longest_side }
-import ./pile { Pile }
+import ./pile { Pile, has_only_pinned, keeps_pinned_heights, keeps_pins }
 import ./pins { pin_near }
-import ./pouring { Flow }
+import ./pouring { Flow, has_only_flowed }
 import ./world { Refusal, World, take_whole }
 
 pub table Tool | label: Str | hint: Str {
@@ -14,6 +14,18 @@ pub table Tool | label: Str | hint: Str {
 }
 
 type Grip = open | flowing(Flow) | pinning(is_pinned: Bool) | dragging(Corner)
+
+// Whether a grip has done only its own job, and has left every pinned stack as it was.
+spec fn Grip.allows(self, before: Pile, after: Pile) -> Bool {
+  keeps_pinned_heights(before, after) and match self {
+    :open => identical(after, before)
+    :flowing(flow) => has_only_flowed(before, after, flow)
+    :pinning(is_pinned) => has_only_pinned(before, after, is_pinned)
+    :dragging(corner) => keeps_pins(before, after) and every other: Corner {
+      other == corner or after.outline.bite(other) == before.outline.bite(other)
+    }
+  }
+}
 
 // `place` is none while the pointer is elsewhere.
 pub type Hand {
@@ -36,6 +48,14 @@ pub fn Hand.corner(self, outline: Outline) -> Corner? {
 
 // A press acts at once, since a quick tap may be over before the next frame.
 pub fn Hand.press(edit self, edit world: World, place: Vec2, tool: Tool) -> Refusal? {
+  claim @grip.allows(old world.pile, world.pile)
+  claim match @grip {
+    :open => false
+    :flowing(flow) => tool == if flow == :pour { :pour } else { :scoop }
+    :pinning(_) => tool == :pin
+    :dragging(_) => identical(world.pile, old world.pile)
+  }
+
   self = Hand { place, grip: grip_at(world.pile, place, tool), owed_cubes: 1 }
   if @grip is :pinning(is_pinned) { world.set_pin_near(place, is_pinned) }
   @hold(edit world, 0)
@@ -52,6 +72,16 @@ fn grip_at(pile: Pile, place: Vec2, tool: Tool) -> Grip {
 }
 
 pub fn Hand.move_to(edit self, edit world: World, place: Vec2) -> Refusal? {
+  claim @grip == old @grip and @grip.allows(old world.pile, world.pile)
+  claim if @grip is :flowing(_) { identical(world.pile, old world.pile) }
+
+  // A knob goes all the way to the pointer, unless the outline there would change a pinned stack.
+  claim if @grip is :dragging(corner) {
+    goal = dragged(old world.pile.outline, corner, place)
+    (result is none) == (old world.pile).pins_allow(goal)
+      and (result is none) == (world.pile.outline == goal)
+  }
+
   if @grip is :pinning(is_pinned) { @stitch(edit world, place, is_pinned) } else { @place = place }
   :dragging(corner) = @grip else return none
   world.reshape(dragged(world.pile.outline, corner, place), longest_side)
@@ -60,6 +90,8 @@ pub fn Hand.move_to(edit self, edit world: World, place: Vec2) -> Refusal? {
 // The hand follows the pointer a tile at a time, so a quick stroke leaves no gaps, and a shaky
 // click sets just one pin.
 fn Hand.stitch(edit self, edit world: World, goal: Vec2, is_pinned: Bool) {
+  claim @grip == old @grip and has_only_pinned(old world.pile, world.pile, is_pinned)
+
   while @place is some(place) and (goal - place).length() >= 1 {
     next = place + (goal - place).normalize_or_zero()
     world.set_pin_near(next, is_pinned)
@@ -73,6 +105,9 @@ pub fn Hand.leave(edit self) { self = Hand {} }
 
 // A stream starts as a trickle, and at its fullest would fill any room in forty seconds.
 pub fn Hand.hold(edit self, edit world: World, seconds: F32) -> Refusal? {
+  claim @grip == old @grip and @grip.allows(old world.pile, world.pile)
+  claim if @grip is not :flowing(_) { identical(world.pile, old world.pile) }
+
   (:flowing(flow), some(place)) = (@grip, @place) else return none
   @held_seconds += seconds
   @owed_cubes += F32(world.pile.outline.side).powi(3) / 40 * mix(0.05, 1, saturate(@held_seconds))

@@ -79,6 +79,9 @@ spec fn Outline.steps_at(self, corner: Corner, goal: Outline) -> Int {
 pub fn Outline.step_toward(self, goal: Outline) -> Outline {
   require goal.side == @side
   claim result.side == @side and result.steps_to(goal) == max(0, @steps_to(goal) - 1)
+  claim every corner: Corner {
+    if @bite(corner) == goal.bite(corner) { result.bite(corner) == @bite(corner) }
+  }
 
   // A height that both this outline and the goal allow is allowed all the way.
   claim every stack: Stack {

@@ -188,7 +188,9 @@ pub fn Pile.toss(edit self, from: Stack, to: Stack) -> Bool {
 // Whether an outline would leave every pinned stack as it is.
 pub spec fn Pile.pins_allow(self, outline: Outline) -> Bool {
   every stack: Stack {
-    if @is_pinned(stack) { outline.least(stack) <= @height(stack) <= outline.most(stack) }
+    if @is_pinned(stack) {
+      outline.least(stack) <= @height(stack) <= outline.most(stack)
+    }
   }
 }
 

@@ -22,12 +22,15 @@ pub spec fn is_blocked(pile: Pile, flow: Flow) -> Bool {
 
 // Pouring lowers no stack, scooping raises none, and neither moves a pin or the outline.
 pub spec fn has_only_flowed(before: Pile, after: Pile, flow: Flow) -> Bool {
-  keeps_pins(before, after) and after.outline == before.outline and every stack: Stack {
-    match flow {
-      :pour => after.height(stack) >= before.height(stack)
-      :scoop => after.height(stack) <= before.height(stack)
+  keeps_pins(before, after)
+    and after.outline == before.outline
+    and (after.cubes - before.cubes) * flow.change >= 0
+    and every stack: Stack {
+      match flow {
+        :pour => after.height(stack) >= before.height(stack)
+        :scoop => after.height(stack) <= before.height(stack)
+      }
     }
-  }
 }
 
 // Adds or removes one cube, and returns the stack that it changed.

@@ -21,6 +21,8 @@ table is_bitten(shape: Shape, corner: Corner) -> Bool {
 }
 
 pub fn Shape.outline(self, side: Side) -> Outline {
+  claim result.side == side
+
   var outline = Outline.hexagon(side)
   for corner in Corner.all {
     if is_bitten(self, corner) {

@@ -1,5 +1,7 @@
 // A tour, for a viewer who would rather watch. It makes the same edits that a hand can.
 import shading { direction }
+import ./outline { Side }
+import ./pile { keeps_pins }
 import ./shapes { Shape }
 import ./world { World, take_whole }
 
@@ -17,6 +19,8 @@ table Stop  | shape: Shape | percent: Int | caption: Str {
   circle    | :hexagon     | 50           | "Half full, the middle is as near a circle as it gets."
 }
 
+fn Stop.cubes(self, side: Side) -> Int { side.pow(3) * @percent / 100 }
+
 pub type Tour { stop: Stop = :heart, rested: F32 = 0, owed_cubes: F32 = 0 }
 
 pub fn Tour.new() -> Tour { Tour {} }
@@ -26,6 +30,16 @@ pub fn Tour.caption(self) -> Str { @stop.caption }
 // At each stop the outline changes first, then the cubes, and then the shuffle is left to itself.
 // What a pin refuses is left undone.
 pub fn Tour.advance(edit self, edit world: World, seconds: F32) {
+  spec before = old world.pile
+  spec wanted = (old @stop).cubes(before.outline.side)
+  claim keeps_pins(before, world.pile) and world.pile.outline.side == before.outline.side
+
+  // Once the outline is in place, the count only goes toward the stop's, and never past it.
+  claim if before.outline == (old @stop).shape.outline(before.outline.side) {
+    world.pile.outline == before.outline
+      and min(before.cubes, wanted) <= world.pile.cubes <= max(before.cubes, wanted)
+  }
+
   goal = @stop.shape.outline(world.pile.outline.side)
   if world.pile.outline != goal and world.glide(goal, seconds / 2) is none { return }
   if @fill(edit world, seconds) { return }
@@ -39,7 +53,7 @@ pub fn Tour.advance(edit self, edit world: World, seconds: F32) {
 // Returns whether there's more to pour or scoop. The spout circles, so that no tower builds up.
 fn Tour.fill(edit self, edit world: World, seconds: F32) -> Bool {
   side = world.pile.outline.side
-  lacking = side.pow(3) * @stop.percent / 100 - world.pile.cubes
+  lacking = @stop.cubes(side) - world.pile.cubes
   if lacking == 0 { return false }
 
   @owed_cubes += F32(side).powi(3) / 32 * seconds

@@ -5,7 +5,7 @@ import ./dice { Dice }
 import ./flights { Flight, fly, launch }
 import ./frost { Frost }
 import ./glimpses { Glimpses }
-import ./outline { Outline, Stack }
+import ./outline { Corner, Outline, Stack }
 import ./pace { Pace }
 import ./pile {
   Pile, has_only_pinned, is_fitted_toward, keeps_cubes, keeps_pinned_heights, keeps_pins,
@@ -157,12 +157,17 @@ pub fn World.unpin_all(edit self) {
 }
 
 // What holds after any number of steps toward an outline. They're refused only if the goal itself
-// would change a pinned stack, and they change no stack that the goal wouldn't.
+// would change a pinned stack, and they change no stack or corner that the goal wouldn't.
 pub spec fn has_reshaped(before: Pile, after: Pile, goal: Outline, refusal: Refusal?) -> Bool {
   keeps_pins(before, after)
     and is_fitted_toward(before, after, goal)
     and after.outline.side == before.outline.side
     and (refusal is none or (refusal == :pinned and not before.pins_allow(goal)))
+    and every corner: Corner {
+      if before.outline.bite(corner) == goal.bite(corner) {
+        after.outline.bite(corner) == goal.bite(corner)
+      }
+    }
 }
 
 // Moves the outline toward a goal, a tile at a time, so that it gets as far as the pins allow.
