@@ -8,6 +8,13 @@ import ./commands { Help, hear }
 import ./panel { Panel }
 import ./scene { Scene }
 import ./session
+import ./world { World }
+
+// Every change to a World keeps its pinned stacks, and the page doesn't go round that: only
+// starting over makes a new world, and only the pointer and the Unpin button set or pull a pin.
+claim never uses World.new except [session.first_world, session.start_over]
+claim never uses World.unpin_all except [session.unpin_all]
+claim never uses World.set_pin_near except [session.press, session.point]
 
 var screen: HTMLCanvasElement? = none
 var has_gpu: Bool? = none

@@ -15,7 +15,7 @@ import ./world { Refusal, World }
 
 pub const sides: List<Side> = [12, 24, 36, 48]
 
-pub var world = World(Outline.hexagon(36), first_pace(), new_seed())
+pub var world = first_world()
 pub var tool = Tool.pour
 pub var display = Display {}
 
@@ -39,6 +39,8 @@ pub live shape = if @goal is not none { @goal } else { @current_shape }
 live current_shape = Shape.all.first_where(one => one.outline(@side) == @world.pile.outline)
 pub live lit_corner = @hand.corner(@world.pile.outline)
 pub live pin_count = @world.pile.pin_count()
+
+pub fn first_world() -> World { World(Outline.hexagon(36), first_pace(), new_seed()) }
 
 fn first_pace() -> Pace {
   if Window.matches_media("(prefers-reduced-motion: reduce)") { :drip } else { :boil }

@@ -31,6 +31,56 @@ test "a shape that's chosen is still reached if the pace changes on the way" {
   expect viewer.hue_at(4.5, 4.5, 12.0) == :dark
 }
 
+// The stack at (3, 4) starts ten cubes high. A heart's bite would fill it, and the others'
+// wouldn't.
+test "a pin outlasts the buttons, the keys and the tour, and refuses only a shape that reaches it" {
+  set_time_limit(5m)
+  viewer = Viewer.unshuffled()
+  tab = viewer.tab
+  tab.click("Pin")
+  viewer.hold_at(3.5, 4.5, 10.0, 0s)
+  for shape in ["Pinwheel", "Star", "Pinwheel", "Heart"] {
+    expect not tab.screen().contains("A pinned stack is in the way.")
+    tab.click(shape)
+    wait(2s)
+    expect tab.attribute(shape, "aria-pressed") == if shape == "Heart" { "false" } else { "true" }
+  }
+
+  expect tab.screen().contains("A pinned stack is in the way.")
+  for key in ["t", "t", "up", "s", "down"] {
+    tab.press(key)
+    wait(1s)
+  }
+
+  // Scooping the hexagon bare leaves just the block that the pin holds up.
+  expect not tab.is_checked("Tour") and tab.is_visible("Unpin 1")
+  tab.click("Hexagon")
+  tab.click("Still")
+  wait(2s)
+  tab.click("Scoop")
+  viewer.hold_at(0.0, 0.0, 0.0, 20s)
+  expect viewer.figure("cubes") == 4 * 5 * 10
+}
+
+test "a stream stops when the pointer is let go, or when the pavement starts over" {
+  set_time_limit(5m)
+  viewer = Viewer.unshuffled()
+  viewer.point_at(3.0, 0.0, 0.0)
+  viewer.tab.pointer_down()
+  wait(1s)
+  expect viewer.figure("cubes") > 870
+
+  viewer.tab.pointer_up()
+  stopped_at = viewer.figure("cubes")
+  wait(1s)
+  expect viewer.figure("cubes") == stopped_at
+
+  viewer.tab.pointer_down()
+  viewer.tab.press_in("Start over with a side of 12", "enter")
+  wait(1s)
+  expect viewer.figure("cubes") == 864
+}
+
 test "someone who asks for less motion starts at a drip" {
   tab = open_blank_tab()
   tab.set_reduced_motion(true)
