@@ -217,12 +217,19 @@ pub fn Pile.reshape(edit self, outline: Outline) -> Bool {
 
   claim keeps_pins(before, self)
 
+  if not @can_reshape(outline) { return false }
   heights = List<Height>.filled_by(stack_count, at => outline.fit(stack_at(at), @heights[at]))
+  self = Pile { outline, cubes: heights.sum(), heights, pins: @pins }
+  true
+}
+
+pub fn Pile.can_reshape(self, outline: Outline) -> Bool {
+  claim result == @pins_allow(outline)
+
   for at in 0..stack_count {
-    if @pins[at] and heights[at] != @heights[at] { return false }
+    if @pins[at] and outline.fit(stack_at(at), @heights[at]) != @heights[at] { return false }
   }
 
-  self = Pile { outline, cubes: heights.sum(), heights, pins: @pins }
   true
 }
 

@@ -33,6 +33,12 @@ pub spec fn has_only_flowed(before: Pile, after: Pile, flow: Flow) -> Bool {
     }
 }
 
+pub fn can_flow_anywhere(pile: Pile, flow: Flow) -> Bool {
+  claim result == not is_blocked(pile, flow)
+
+  nearest_stack(pile, Vec2.zero(), flow) is not none
+}
+
 // Adds or removes one cube, and returns the stack that it changed.
 pub fn flow_near(edit pile: Pile, place: Vec2, flow: Flow) -> Stack? {
   claim (result is none) == is_blocked(old pile, flow)

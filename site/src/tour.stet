@@ -2,6 +2,7 @@
 import shading { direction }
 import ./outline { Side }
 import ./pile { keeps_pins }
+import ./pouring { Flow, can_flow_anywhere }
 import ./shapes { Shape }
 import ./world { World, take_whole }
 
@@ -28,7 +29,8 @@ pub fn Tour.new() -> Tour { Tour {} }
 pub fn Tour.caption(self) -> Str { @stop.caption }
 
 // At each stop the outline changes first, then the cubes, and then the shuffle is left to itself.
-// What a pin refuses is left undone.
+// What a pin refuses is left undone. The tour looks ahead for that, since most frames are too short
+// to take a step or pour a cube, and so would bring no refusal.
 pub fn Tour.advance(edit self, edit world: World, seconds: F32) {
   spec before = old world.pile
   spec wanted = (old @stop).cubes(before.outline.side)
@@ -40,8 +42,13 @@ pub fn Tour.advance(edit self, edit world: World, seconds: F32) {
       and min(before.cubes, wanted) <= world.pile.cubes <= max(before.cubes, wanted)
   }
 
-  goal = @stop.shape.outline(world.pile.outline.side)
-  if world.pile.outline != goal and world.glide(goal, seconds / 2) is none { return }
+  outline = world.pile.outline
+  goal = @stop.shape.outline(outline.side)
+  if outline != goal and world.pile.can_reshape(outline.step_toward(goal)) {
+    _ = world.glide(goal, seconds / 2)
+    return
+  }
+
   if @fill(edit world, seconds) { return }
 
   @rested += seconds
@@ -54,10 +61,11 @@ pub fn Tour.advance(edit self, edit world: World, seconds: F32) {
 fn Tour.fill(edit self, edit world: World, seconds: F32) -> Bool {
   side = world.pile.outline.side
   lacking = @stop.cubes(side) - world.pile.cubes
-  if lacking == 0 { return false }
+  flow: Flow = if lacking > 0 { :pour } else { :scoop }
+  if lacking == 0 or not can_flow_anywhere(world.pile, flow) { return false }
 
   @owed_cubes += F32(side).powi(3) / 32 * seconds
   count = min(take_whole(edit @owed_cubes), lacking.abs())
   place = direction(world.time) * (F32(side) * 0.3)
-  world.flow(if lacking > 0 { :pour } else { :scoop }, place, count) is none
+  world.flow(flow, place, count) is none
 }

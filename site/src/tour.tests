@@ -1,6 +1,7 @@
 import test_tabs { css, wait }
-import ./outline { Outline }
+import ./outline { Outline, Stack }
 import ./viewer { Viewer }
+import ./world { pin }
 
 // The outline and the cubes at the end of each stop, once round.
 fn go_round(edit world: World) -> List<(Outline, Int)> {
@@ -26,6 +27,26 @@ test "pins can hold the tour back, but can't stall it" {
   var world = World(Outline.hexagon(12), :boil, 1)
   for k in 0..12 { world.set_pin_near(direction(F32(k)) * 5, true) }
   expect go_round(edit world).size == Stop.all.size
+}
+
+// One pin keeps out the heart's bite, and a pin in every stack keeps out its cubes too. Most frames
+// are too short for a whole step or cube, and the tour has to rest in those as well.
+test "a stop that pins refuse takes no longer than any other, at any frame rate" {
+  (frames_per_second, is_all_pinned) = (each(20, 60, 144), each(false, true))
+  var world = World(Outline.hexagon(12), :boil, 1), tour = Tour(), frames = 0
+  pin(edit world, Stack { x: 5, y: 5 })
+  if is_all_pinned {
+    for at in 0..144 { pin(edit world, Stack { x: at / 12, y: at % 12 }) }
+  }
+
+  while tour.stop == :heart {
+    tour.advance(edit world, 1 / F32(frames_per_second))
+    frames += 1
+  }
+
+  expect world.pile.outline != Shape.heart.outline(12)
+  expect world.pile.cubes == if is_all_pinned { 864 } else { 933 }
+  expect 22 <= frames / frames_per_second < 27
 }
 
 test "the tour has a caption, and a touch ends it" with test_tabs {

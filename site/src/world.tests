@@ -34,13 +34,13 @@ test "a poured cube flies down from above the place, and a scooped one flies up 
   expect world.flights[1].to == vec2(2, -6) and world.flights[1].from.y > -5
 }
 
-fn World.pin(edit self, stack: Stack) { @pile.set_pin(stack, true) }
+pub fn pin(edit world: World, stack: Stack) { world.pile.set_pin(stack, true) }
 
 // At the top corner, the bite goes from 6 by 3 to 4 by 4. One of 5 by 4 would reach this stack.
 test "a pinwheel becomes a star past a pin that neither of them touches" {
   var world = World(Shape.pinwheel.outline(12), :still, 1)
   (stack, star) = (Stack { x: 3, y: 4 }, Shape.star.outline(12))
-  world.pin(stack)
+  pin(edit world, stack)
   expect world.pile.height(stack) == 10
   for _ in 0..60 { expect world.glide(star, 1.0 / 60.0) is none }
   expect world.pile.outline == star and world.pile.height(stack) == 10
@@ -51,7 +51,7 @@ test "going from shape to shape ends as it would in one jump, wherever a pin is"
   start = World(from, :still, 1)
   for at in 0..144 by 5 {
     var world = copy start
-    world.pin(Stack { x: at / 12, y: at % 12 })
+    pin(edit world, Stack { x: at / 12, y: at % 12 })
     var jumped = copy world.pile
     is_allowed = jumped.reshape(to)
     expect (world.reshape(to, 12) is none) == is_allowed
@@ -64,6 +64,6 @@ test "a stream flows for as long as it can, and then says why it stopped" {
   expect world.flow(:pour, Vec2.zero(), 32) is none and world.pile.cubes == 64
   expect world.flow(:pour, Vec2.zero(), 1) == :full
 
-  world.pin(Stack { x: 0, y: 1 })
+  pin(edit world, Stack { x: 0, y: 1 })
   expect world.flow(:scoop, Vec2.zero(), 64) == :empty and world.pile.cubes == 8
 }
