@@ -11,14 +11,23 @@ import ./tiling { reach }
 // `relief` is above 0 where the pile juts out, and below 0 in a hollow.
 pub data Spot { level: F32 = 0, relief: F32 = 0 }
 
-// A stack's heights in the last three glimpses, and the one that it's drawn with.
-data Column { older: F32 = 0, previous: F32 = 0, latest: F32 = 0, shown: F32 = 0 }
+// A stack's heights in the last three glimpses, and how far it has got between them.
+data Column { older: F32 = 0, previous: F32 = 0, latest: F32 = 0, eased: F32 = 0 }
 
-pub type Spots { columns: Grid<Column>, levels: Grid<F32>, pub readonly grid: Grid<Spot> }
+// `shown` has the heights that are drawn, and `least_along_x` is a step on the way to them.
+pub type Spots {
+  columns: Grid<Column>,
+  least_along_x: Grid<F32>,
+  shown: Grid<F32>,
+  levels: Grid<F32>,
+  pub readonly grid: Grid<Spot>,
+}
 
 pub fn Spots.new() -> Spots {
   Spots {
     columns: Grid.filled(longest_side, longest_side, Column {}),
+    least_along_x: Grid.filled(longest_side, longest_side, F32(0)),
+    shown: Grid.filled(longest_side, longest_side, F32(0)),
     levels: Grid.filled(span, span, F32(0)),
     grid: Grid.filled(span, span, Spot {}),
   }
@@ -42,13 +51,28 @@ pub fn Spots.animate(edit self, progress: F32, time: F32) {
   drift = vec2((time * 0.2).sin(), (time * 0.2).cos()) * 1.5
   @columns.update((x, y, edit column) => {
     delay = noise(vec2(F32(x), F32(y)) * 0.13 + drift)
-    column.shown = column.height_at(progress - delay)
+    column.eased = column.height_at(progress - delay)
   })
 
-  @levels.update((x, y, edit level) => { level = level_behind(@columns, x - reach, y - reach) })
+  @keep_stairs()
+  @levels.update((x, y, edit level) => { level = level_behind(@shown, x - reach, y - reach) })
   @grid.update((x, y, edit spot) => {
     level = @levels.at(x, y)
     spot = Spot { level, relief: (level - mean_around(@levels, x, y)) * 2 }
+  })
+}
+
+// A stack that runs early could rise above one that's behind it, and its top would overlap that
+// one's. So each is drawn no taller than any that's behind it.
+fn Spots.keep_stairs(edit self) {
+  @least_along_x.update((x, y, edit least) => {
+    least = @columns.at(x, y).eased
+    for behind in 0..x { least = min(least, @columns.at(behind, y).eased) }
+  })
+
+  @shown.update((x, y, edit least) => {
+    least = @least_along_x.at(x, y)
+    for behind in 0..y { least = min(least, @least_along_x.at(x, behind)) }
   })
 }
 
@@ -58,10 +82,10 @@ fn Column.height_at(self, time: F32) -> F32 {
   mix(@previous, @latest, smoothstep(0, 0.5, time))
 }
 
-fn level_behind(columns: Grid<Column>, u: Int, v: Int) -> F32 {
+fn level_behind(heights: Grid<F32>, u: Int, v: Int) -> F32 {
   (first, last) = (max(0, -min(u, v)), longest_side - max(u, v))
   for z in first..last {
-    filled = saturate(columns.at(u + z, v + z).shown - F32(z))
+    filled = saturate(heights.at(u + z, v + z) - F32(z))
     if filled < 1 { return F32(z) + filled }
   }
 
