@@ -1,5 +1,7 @@
 import test_tabs { wait }
+import ./dice { Dice }
 import ./outline { Outline }
+import ./shuffle { shake }
 import ./viewer { Viewer }
 
 test "a pin that a bite has hidden is neither drawn nor found" {
@@ -11,6 +13,23 @@ test "a pin that a bite has hidden is neither drawn nor found" {
 
   expect pile.reshape(pile.outline.with_bite(:top, 1, 1))
   expect pins_of(pile).is_empty() and pin_near(pile, vec2(0, -7.5)) is none
+}
+
+test "a click on the top of any stack means that stack, and then finds its pin" {
+  side = each(12, 24)
+  var pile = Pile.sloped(Outline.hexagon(side)), dice = Dice(1)
+  _ = shake(edit pile, edit dice, 20_000)
+  for at in 0..side * side {
+    stack = Stack { x: at / side, y: at % side }
+    (x, y, z) = (F32(stack.x) + 0.6, F32(stack.y) + 0.35, F32(pile.height(stack)))
+    place = vec2((x - y) * 0.866, (x + y) / 2 - z)
+    expect stack_near(pile, place) == stack and pin_near(pile, place) is none
+    pile.set_pin(stack, true)
+    expect pin_near(pile, place) == stack
+    pile.set_pin(stack, false)
+  }
+
+  expect stack_near(pile, vec2(F32(side) + 3, 0)) is none
 }
 
 test "a pin stands on its stack, which keeps its height while the rest are scooped away"
