@@ -1,6 +1,8 @@
 import ./dice { Dice }
+import ./hand { Hand }
 import ./outline { Outline, Stack }
 import ./shuffle { shuffle }
+import ./world { World }
 
 fn Frost.is_frozen(self, u: Int, v: Int) -> Bool { @latest[slot_of(u, v)] < freezing_point }
 
@@ -31,6 +33,28 @@ test "a patch of pins makes a frozen island" {
 
   frost = watch(edit pile)
   expect frost.is_frozen(0, 0) and not frost.is_frozen(13, 0)
+}
+
+// A stroke of pins that goes round the middle of the default pavement, once at each radius.
+fn circled(radii: [F32]) -> Pile {
+  var world = World(Outline.hexagon(36), :still, 1), hand = Hand()
+  _ = hand.press(edit world, vec2(radii[0], 0), :pin)
+  for radius in radii {
+    for k in 0..=63 {
+      _ = hand.move_to(edit world, shading.direction(F32(k) / 10) * radius)
+    }
+  }
+
+  world.pile
+}
+
+test "the middle of a loop of pins goes on shuffling, and freezes once it's filled in" {
+  set_time_limit(2m)
+  var hollow = circled([8]), filled = circled([8, 7, 6, 5, 4, 3, 2, 1])
+  expect hollow.pin_count() > 20 and not watch(edit hollow).is_frozen(0, 0)
+
+  frost = watch(edit filled)
+  expect frost.is_frozen(0, 0) and not frost.is_frozen(18, 0)
 }
 
 test "a pile that can't move freezes all over, but one that's only paused doesn't" {
