@@ -59,6 +59,11 @@ pub fn World.new(outline: Outline, pace: Pace, seed: u32) -> World {
 }
 
 pub fn World.step(edit self, seconds: F32) {
+  // Outside a shake, cubes move only by the shuffle, and so only between neighbors.
+  claim if not old @is_shaking() { shake never called }
+  claim never uses Pile.add except [shuffle, shake]
+  claim never uses Pile.remove except [shuffle, shake]
+
   @time = modulo(@time + seconds, time_period)
   fly(edit @flights, seconds)
   if @is_shaking() { @shake_for(seconds) } else { @shuffle_for(seconds) }
