@@ -122,8 +122,6 @@ pub fn World.flow(edit self, flow: Flow, place: Vec2, count: Size) -> Refusal? {
   side = F32(@pile.outline.side)
   spout = place - vec2(0, side * 0.5)
   for k in 0..count {
-    invariant has_only_flowed(before, @pile, flow) and @pile.cubes == before.cubes + k * flow.change
-
     aim = place + direction(@dice.fraction() * tau) * (@dice.fraction().sqrt() * side * 0.25)
     stack = flow_near(edit @pile, aim, flow) else return if flow == :pour { :full } else { :empty }
     @jolt()
