@@ -1,6 +1,7 @@
 import ./dice { Dice }
+import ./glimpses { seconds_apart }
 import ./hand { Hand }
-import ./outline { Outline, Stack }
+import ./outline { Outline, Side, Stack }
 import ./shuffle { shuffle }
 import ./world { World }
 
@@ -67,4 +68,27 @@ test "a pile that can't move freezes all over, but one that's only paused doesn'
 
   expect stuck.frozen_percent == 100
   expect paused.frozen_percent < 5
+}
+
+// Runs the world for some glimpses, in frames that are short enough for none of its tries to be
+// dropped.
+fn run(edit world: World, glimpses: Int) {
+  frames = if world.pace == :boil or world.is_shaking() { 30 } else { 1 }
+  for _ in 0..glimpses * frames { world.step(seconds_apart / F32(frames)) }
+}
+
+fn settled(side: Side) -> World {
+  var world = World(Outline.hexagon(side), :boil, 1)
+  world.start_shaking()
+  run(edit world, 30)
+  world
+}
+
+test "slowing to a simmer doesn't freeze the middle" {
+  set_time_limit(2m)
+  var world = settled(24)
+  expect 12 < world.frost.frozen_percent < 25
+  world.set_pace(:simmer)
+  run(edit world, 120)
+  expect 12 < world.frost.frozen_percent < 25
 }
