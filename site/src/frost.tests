@@ -2,6 +2,7 @@ import ./dice { Dice }
 import ./glimpses { seconds_apart }
 import ./hand { Hand }
 import ./outline { Outline, Side, Stack }
+import ./pace { Pace }
 import ./shuffle { shuffle }
 import ./world { World }
 
@@ -91,4 +92,26 @@ test "slowing to a simmer doesn't freeze the middle" {
   world.set_pace(:simmer)
   run(edit world, 120)
   expect 12 < world.frost.frozen_percent < 25
+}
+
+// Some three hundred sweeps make the frost forget the pace that it had before.
+test "at every pace, nearly all the tiles that move are inside the thread, and the corners aren't" {
+  set_time_limit(3m)
+  (side, pace) = (each(12, 24, 36, 48), Pace.all[each(1..Pace.all.size)])
+  var world = settled(side), inside = 0, outside = 0
+  world.set_pace(pace)
+  run(edit world, (300 / (pace.sweeps_per_second * seconds_apart)).to_int_clamped())
+  while inside + outside < 1000 {
+    before = copy world.frost
+    run(edit world, 1)
+    for at, level_now in levels_of(world.pile) {
+      if level_now == before.levels[at] { continue }
+      if before.latest[at] < freezing_point { outside += 1 } else { inside += 1 }
+    }
+  }
+
+  expect outside * 100 / (inside + outside) <= 6
+  tip = side - 1
+  corners = [(-tip, -tip), (0, -tip), (tip, 0), (tip, tip), (0, tip), (-tip, 0)]
+  expect corners.all(((u, v)) => world.frost.is_frozen(u, v))
 }
