@@ -11,6 +11,12 @@ pub const freezing_point: F32 = 0.42
 const warming: F32 = 0.45
 const cooling: F32 = 0.12
 
+// Even a restless tile can go several sweeps without a move, so it takes this many to cool one in
+// full. With fewer, the middle would pass for frozen at a gentle pace.
+const sweeps_to_cool: F32 = 24
+
+const sweeps_to_age: F32 = 6
+
 // `latest` is `warmth` after a blur, which rounds its edge, and `previous` is what that was before.
 // `age` counts the observations, each weighted by how much shuffling it saw.
 pub type Frost {
@@ -39,13 +45,12 @@ fn levels_of(pile: Pile) -> List<Int> { for_each_vertex((u, v) => level(pile, u,
 // no chance to move hasn't shown that it's frozen, so a pause cools nothing.
 pub fn Frost.observe(edit self, pile: Pile, sweeps: F32) {
   levels = levels_of(pile)
-  weight = saturate(sweeps / 6)
-  kept = 1 - cooling * weight
+  kept = 1 - cooling * saturate(sweeps / sweeps_to_cool)
   for at, edit warmth in @warmth {
     warmth = min(1, warmth * kept + (if levels[at] == @levels[at] { 0 } else { warming }))
   }
 
-  @age += weight
+  @age += saturate(sweeps / sweeps_to_age)
   @levels = levels
   @previous = replace(edit @latest, blurred(@warmth, 1 + pile.outline.side / 16))
   @frozen_percent = @percent_frozen_in(pile)
