@@ -66,6 +66,7 @@ fn Scene.follow(edit self, world: World) {
     @frontier.load(world.frost)
   }
 
+  @spots.confine(world.pile)
   @spots.animate(world.glimpses.progress, world.time)
   @frontier.animate(world.glimpses.progress)
   rings_due = world.frost.age.to_int_clamped() / glimpses_per_ring

@@ -4,6 +4,7 @@ import graphics { Grid }
 import shading { Vec2, mix, noise, saturate, smoothstep, vec2 }
 import ./glimpses { Glimpses }
 import ./outline { Stack, longest_side }
+import ./pile { Pile }
 import ./plane { span }
 import ./tiling { reach }
 
@@ -14,9 +15,13 @@ pub data Spot { level: F32 = 0, relief: F32 = 0 }
 // A stack's heights in the last three glimpses, and how far it has got between them.
 data Column { older: F32 = 0, previous: F32 = 0, latest: F32 = 0, eased: F32 = 0 }
 
+// The heights that a stack may be drawn at.
+data Leeway { least: F32 = 0, most: F32 = longest_side }
+
 // `shown` has the heights that are drawn, and `least_along_x` is a step on the way to them.
 pub type Spots {
   columns: Grid<Column>,
+  leeways: Grid<Leeway>,
   least_along_x: Grid<F32>,
   shown: Grid<F32>,
   levels: Grid<F32>,
@@ -26,6 +31,7 @@ pub type Spots {
 pub fn Spots.new() -> Spots {
   Spots {
     columns: Grid.filled(longest_side, longest_side, Column {}),
+    leeways: Grid.filled(longest_side, longest_side, Leeway {}),
     least_along_x: Grid.filled(longest_side, longest_side, F32(0)),
     shown: Grid.filled(longest_side, longest_side, F32(0)),
     levels: Grid.filled(span, span, F32(0)),
@@ -46,12 +52,34 @@ pub fn Spots.load(edit self, glimpses: Glimpses) {
   @columns.cells = gpu.Buffer.of(columns)
 }
 
+// The glimpses may be older than a bite or a pin, which the picture has to keep to at once. A
+// pinned stack also holds up all those that are behind it.
+pub fn Spots.confine(edit self, pile: Pile) {
+  var leeways = List.filled(longest_side * longest_side, Leeway {})
+  for y in reverse 0..longest_side {
+    for x in reverse 0..longest_side {
+      (stack, at) = (Stack { x, y }, y * longest_side + x)
+      var least = F32(pile.outline.least(stack)), most = F32(pile.outline.most(stack))
+      if pile.is_pinned(stack) {
+        (least, most) = (F32(pile.height(stack)), F32(pile.height(stack)))
+      }
+
+      if x + 1 < longest_side { least = max(least, leeways[at + 1].least) }
+      if y + 1 < longest_side { least = max(least, leeways[at + longest_side].least) }
+      leeways[at] = Leeway { least, most }
+    }
+  }
+
+  @leeways.cells = gpu.Buffer.of(leeways)
+}
+
 // Each part of the floor runs late by its own amount, so the changes roll across it in waves.
 pub fn Spots.animate(edit self, progress: F32, time: F32) {
   drift = vec2((time * 0.2).sin(), (time * 0.2).cos()) * 1.5
   @columns.update((x, y, edit column) => {
     delay = noise(vec2(F32(x), F32(y)) * 0.13 + drift)
-    column.eased = column.height_at(progress - delay)
+    leeway = @leeways.at(x, y)
+    column.eased = max(leeway.least, min(column.height_at(progress - delay), leeway.most))
   })
 
   @keep_stairs()
