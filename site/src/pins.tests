@@ -1,8 +1,10 @@
 import test_tabs { wait }
 import ./dice { Dice }
+import ./hand { Hand }
 import ./outline { Outline }
 import ./shuffle { shake }
 import ./viewer { Viewer }
+import ./world { World }
 
 test "a pin that a bite has hidden is neither drawn nor found" {
   var pile = Pile.sloped(Outline.hexagon(8))
@@ -30,6 +32,39 @@ test "a click on the top of any stack means that stack, and then finds its pin" 
   }
 
   expect stack_near(pile, vec2(F32(side) + 3, 0)) is none
+}
+
+// The place that shows the point (x, y, z) of the room.
+fn place_at(x: F32, y: F32, z: F32) -> Vec2 { vec2((x - y) * 0.866, (x + y) / 2 - z) }
+
+// Clicks with the Pin tool, and returns the stacks that were pinned or unpinned by that.
+fn click(edit world: World, place: Vec2) -> List<Stack> {
+  before = copy world.pile
+  var hand = Hand()
+  _ = hand.press(edit world, place, :pin)
+  side = before.outline.side
+  List
+    .filled_by(side * side, at => Stack { x: at / side, y: at % side })
+    .filter(stack => world.pile.is_pinned(stack) != before.is_pinned(stack))
+}
+
+// The back corner of a new pile is flat, and as high as the room.
+test "a click on the stack beside a pin pins it, and leaves that pin in" {
+  var world = World(Outline.hexagon(36), :still, 1)
+  expect click(edit world, place_at(5.5, 5.5, 36)) == [Stack { x: 5, y: 5 }]
+  expect click(edit world, place_at(6.5, 5.5, 36)) == [Stack { x: 6, y: 5 }]
+}
+
+test "a click near the tip of a top pins that stack, and not the next" {
+  var world = World(Outline.hexagon(12), :still, 1)
+  expect click(edit world, place_at(2.9, 1.05, 12)) == [Stack { x: 2, y: 1 }]
+}
+
+test "a click on a wall pins the nearest stack, and another in the same place unpins it" {
+  var world = World(Outline.hexagon(12), :still, 1)
+  on_wall = place_at(11.5, 0, 8)
+  expect click(edit world, on_wall) == [Stack { x: 10, y: 0 }]
+  expect click(edit world, on_wall) == [Stack { x: 10, y: 0 }]
 }
 
 test "a pin stands on its stack, which keeps its height while the rest are scooped away"
