@@ -3,6 +3,7 @@ import ./dice { Dice }
 import ./hand { Hand }
 import ./outline { Outline }
 import ./shuffle { shake }
+import ./tiling { tile_at }
 import ./viewer { Viewer }
 import ./world { World }
 
@@ -65,6 +66,38 @@ test "a click on a wall pins the nearest stack, and another in the same place un
   on_wall = place_at(11.5, 0, 8)
   expect click(edit world, on_wall) == [Stack { x: 10, y: 0 }]
   expect click(edit world, on_wall) == [Stack { x: 10, y: 0 }]
+}
+
+// The stack whose top is drawn at a place, by the proved tiling.
+fn top_drawn_at(pile: Pile, place: Vec2) -> Stack? {
+  point = lattice_point(place)
+  (u, v) = (point.x.floor().to_int_clamped(-48, 48), point.y.floor().to_int_clamped(-48, 48))
+  tile = tile_at(pile, Triangle { u, v, points_right: point.x - F32(u) > point.y - F32(v) })
+  if tile.face == :top { Stack { x: tile.cube.x, y: tile.cube.y } } else { none }
+}
+
+// The clicks crowd round one spot, so that many of them land on a pin or beside one.
+test "a click pulls the pin that's drawn under it, or else pins the top that is" (seed: u32) {
+  set_time_limit(2m)
+  var dice = Dice(seed), world = World(Outline.hexagon(12 + 12 * dice.below(4)), :still, seed)
+  world.start_shaking()
+  world.step(0.5)
+  spot = vec2(dice.fraction() - 0.5, dice.fraction() - 0.5) * 6
+  for _ in 0..20 {
+    place = spot + vec2(dice.fraction() - 0.5, dice.fraction() - 0.5) * 5
+    before = copy world.pile
+    uppermost = pins_of(before).last_where(pin => pin.color_at(place, 0.0001).a > 0.5)
+    changed = click(edit world, place)
+    if uppermost is some(pin) {
+      expect changed.map(stack => top_of(stack, before.height(stack))) == [pin.foot]
+    } else if top_drawn_at(before, place) is some(stack) {
+      expect changed == [stack] and world.pile.is_pinned(stack)
+    }
+
+    // Wherever it is, a click that sets a pin is undone by another.
+    var again = copy world
+    if world.pile.pin_count() > before.pin_count() { expect click(edit again, place) == changed }
+  }
 }
 
 test "a pin stands on its stack, which keeps its height while the rest are scooped away"
