@@ -3,7 +3,7 @@ import shading { Vec2, mix, saturate }
 import ./handles { corner_near, dragged }
 import ./outline { Corner, Outline, longest_side }
 import ./pile { Pile, has_only_pinned, keeps_pinned_heights, keeps_pins }
-import ./pins { pin_near }
+import ./pins { pin_at }
 import ./pouring { Flow, has_only_flowed }
 import ./world { Refusal, World, take_whole }
 
@@ -67,7 +67,7 @@ fn grip_at(pile: Pile, place: Vec2, tool: Tool) -> Grip {
   match tool {
     :pour => :flowing(:pour)
     :scoop => :flowing(:scoop)
-    :pin => :pinning(pin_near(pile, place) is none)
+    :pin => :pinning(pin_at(pile, place) is none)
   }
 }
 
