@@ -10,6 +10,12 @@ test "dragging a corner to where a handle would be gives that handle's bite" {
   expect corner_near(bitten, place) == corner
 }
 
+test "where two bites meet, each handle can still be picked up" {
+  outline = Outline.hexagon(12).with_bite(:top, 1, 6).with_bite(:upper_right, 6, 1)
+  expect corner_near(outline, handle_of(outline, :top)) == :top
+  expect corner_near(outline, handle_of(outline, :upper_right)) == :upper_right
+}
+
 fn Viewer.drag_top_corner_to(self, x: F64, y: F64) {
   @point_at(0.0, 0.0, 12.0)
   @tab.pointer_down()
