@@ -16,6 +16,21 @@ test "where two bites meet, each handle can still be picked up" {
   expect corner_near(outline, handle_of(outline, :upper_right)) == :upper_right
 }
 
+// Two handles may be in the very same place, and then either will do.
+test "a press on any handle picks up that one, whatever the bite beside it" {
+  (corner, side) = (Corner.all[each(0..6)], each(12, 24, 36, 48))
+  reaches = [0, 1, 2, side / 2 - 1, side / 2]
+  for k in 0..5 * 5 * 5 * 5 {
+    outline = Outline.hexagon(side)
+      .with_bite(corner, reaches[k % 5], reaches[k / 5 % 5])
+      .with_bite(corner.next(), reaches[k / 25 % 5], reaches[k / 125])
+    for handle in handles_of(outline, none) {
+      picked = corner_near(outline, handle.center) else panic("no handle was picked up")
+      expect (handle_of(outline, picked) - handle.center).length() < 0.001
+    }
+  }
+}
+
 fn Viewer.drag_top_corner_to(self, x: F64, y: F64) {
   @point_at(0.0, 0.0, 12.0)
   @tab.pointer_down()
