@@ -15,10 +15,15 @@ pub fn handle_of(outline: Outline, corner: Corner) -> Vec2 {
     + (toward(corner.next()) - toward(corner)) * F32(bite.after)
 }
 
+// The nearest handle that's within reach. Where two bites meet, both of theirs may be.
 pub fn corner_near(outline: Outline, place: Vec2) -> Corner? {
-  Corner.all.first_where(
-    corner => (handle_of(outline, corner) - place).length() < F32(outline.side) * 0.1
-  )
+  var found: Corner? = none, least = F32(outline.side) * 0.1
+  for corner in Corner.all {
+    distance = (handle_of(outline, corner) - place).length()
+    if distance < least { (found, least) = (corner, distance) }
+  }
+
+  found
 }
 
 // The outline whose handle for this corner is nearest to a place.
