@@ -31,6 +31,16 @@ test "a shape that's chosen is still reached if the pace changes on the way" {
   expect viewer.hue_at(4.5, 4.5, 12.0) == :dark
 }
 
+test "a shape that's chosen is still reached if a cube is poured on the way" {
+  set_time_limit(5m)
+  viewer = Viewer.unshuffled()
+  viewer.tab.click("Heart")
+  wait(300ms)
+  viewer.hold_at(8.5, 8.5, 1.0, 0s)
+  wait(1s)
+  expect viewer.tab.attribute("Heart", "aria-pressed") == "true"
+}
+
 // The stack at (3, 4) starts ten cubes high. A heart's bite would fill it, and the others'
 // wouldn't.
 test "a pin outlasts the buttons, the keys and the tour, and refuses only a shape that reaches it" {
