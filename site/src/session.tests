@@ -1,4 +1,4 @@
-import test_tabs { css, open_blank_tab, open_tab, wait }
+import test_tabs { css, open_blank_tab, open_tab, role, wait }
 import ./viewer { Viewer }
 
 with test_tabs
@@ -31,14 +31,31 @@ test "a shape that's chosen is still reached if the pace changes on the way" {
   expect viewer.hue_at(4.5, 4.5, 12.0) == :dark
 }
 
-test "a shape that's chosen is still reached if a cube is poured on the way" {
+// No bite of the heart's reaches the stack at (8, 8), so a pin there refuses nothing.
+test "no tool or key keeps a chosen shape from being reached, but taking hold of a knob does" {
   set_time_limit(5m)
   viewer = Viewer.unshuffled()
-  viewer.tab.click("Heart")
+  tab = viewer.tab
+  for k, step in ["Pour", "Scoop", "Pin", "up", "down", "s", "h", "l", "c", "b", "p"] {
+    chosen = if k % 2 == 0 { "Heart" } else { "Hexagon" }
+    tab.click(role(:button, chosen))
+    wait(300ms)
+    if step is "Pour" | "Scoop" | "Pin" {
+      tab.click(step)
+      viewer.hold_at(8.5, 8.5, 1.0, 0s)
+    } else {
+      tab.press(step)
+    }
+
+    wait(1s)
+    expect tab.attribute(role(:button, chosen), "aria-pressed") == "true"
+  }
+
+  tab.click(role(:button, "Hexagon"))
   wait(300ms)
-  viewer.hold_at(8.5, 8.5, 1.0, 0s)
+  viewer.hold_at(12.0, 12.0, 0.0, 0s)
   wait(1s)
-  expect viewer.tab.attribute("Heart", "aria-pressed") == "true"
+  expect tab.attribute(role(:button, "Hexagon"), "aria-pressed") == "false"
 }
 
 // The stack at (3, 4) starts ten cubes high. A heart's bite would fill it, and the others'
