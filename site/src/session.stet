@@ -119,8 +119,11 @@ fn place_under(event: PointerEvent) -> Vec2 {
 pub fn press(event: PointerEvent) {
   if event.button != 0 or @held_pointer is not none { return }
   take_over()
-  (@held_pointer, @goal) = (event.id, none)
+  @held_pointer = event.id
   report(@hand.press(edit @world, place_under(event), @tool))
+
+  // A shape that's still on its way would pull against the knob.
+  if @lit_corner is not none { @goal = none }
 }
 
 pub fn point(event: PointerEvent) {
