@@ -1,4 +1,5 @@
-import test_tabs { css, open_tab, role }
+import test_tabs { css, open_tab, role, wait }
+import ./viewer { Viewer }
 
 with test_tabs
 
@@ -27,4 +28,26 @@ test "the help explains the corners and lists the keys" {
   expect tab.has_text(role(:dialog), "Pour in a handful")
   tab.click("Close")
   expect tab.count(role(:dialog)) == 0
+}
+
+// The shapes that six presses of the key come to, with a pin on the top at (x, y, z).
+fn shapes_reached_past_pin(x: F64, y: F64, z: F64) -> Set<Shape> {
+  viewer = Viewer.unshuffled()
+  viewer.tab.click("Pin")
+  viewer.hold_at(x, y, z, 0s)
+  var reached = Set<Shape>()
+  for _ in Shape.all {
+    viewer.tab.press("o")
+    wait(2s)
+    for shape in Shape.all {
+      if viewer.tab.attribute(shape.label, "aria-pressed") == "true" { reached.add(shape) }
+    }
+  }
+
+  reached
+}
+
+test "the key for the next outline gets past one that a pin refuses" {
+  set_time_limit(5m)
+  expect shapes_reached_past_pin(3.5, 4.5, 10.0).has(:star)
 }
