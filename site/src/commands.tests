@@ -47,7 +47,11 @@ fn shapes_reached_past_pin(x: F64, y: F64, z: F64) -> Set<Shape> {
   reached
 }
 
-test "the key for the next outline gets past one that a pin refuses" {
+test "the key for the next outline goes round all those that the pins allow" {
   set_time_limit(5m)
-  expect shapes_reached_past_pin(3.5, 4.5, 10.0).has(:star)
+  ((x, y, z), allowed) = each(
+    ((3.5, 4.5, 10.0), Set.of([Shape.hexagon, :trefoil, :star, :pinwheel])),
+    ((8.5, 8.5, 1.0), Set.of([Shape.hexagon, :heart, :pinwheel])),
+  )
+  expect shapes_reached_past_pin(x, y, z) == allowed
 }
