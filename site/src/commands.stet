@@ -33,7 +33,7 @@ pub fn hear(key: KeyEvent) {
     :pour => session.flow_handful(:pour)
     :scoop => session.flow_handful(:scoop)
     :next_tool => session.set_tool(after(session.tool, Tool.all))
-    :next_shape => session.set_shape(after(session.shape else :pinwheel, Shape.all))
+    :next_shape => session.set_shape(next_shape())
     :pause => session.set_pace(if session.world.pace == :still { :boil } else { :still })
     :shake => session.shake()
     :next_look => session.set_look(after(session.display.look, Look.all))
@@ -42,6 +42,19 @@ pub fn hear(key: KeyEvent) {
     :tour => session.toggle_tour()
     :help => open_help()
   }
+}
+
+// This passes over the shapes that a pin would refuse. If that's all the others, it asks for one
+// anyway, so that the viewer is told why.
+fn next_shape() -> Shape {
+  current = session.shape else :pinwheel
+  var shape = after(current, Shape.all)
+  while shape != current {
+    if session.world.pile.can_reshape(shape.outline(session.side)) { return shape }
+    shape = after(shape, Shape.all)
+  }
+
+  after(current, Shape.all)
 }
 
 fn after<T: Equal + Copy>(current: T, all: [T]) -> T {
