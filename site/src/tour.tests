@@ -71,3 +71,12 @@ test "the tour starts by itself if the page is left alone, and not otherwise" wi
   wait(2s)
   expect viewer.tab.is_checked("Tour") == not is_touched
 }
+
+test "the tour doesn't break in on a pavement that has just been started over" with test_tabs {
+  set_time_limit(5m)
+  viewer = Viewer.small()
+  wait(38s)
+  viewer.tab.click("Start over with a side of 12")
+  wait(3s)
+  expect not viewer.tab.is_checked("Tour")
+}
