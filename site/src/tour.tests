@@ -61,22 +61,33 @@ test "the tour has a caption, and a touch ends it" with test_tabs {
   expect not viewer.tab.is_checked("Tour") and viewer.tab.count(css(".caption")) == 0
 }
 
-test "the tour starts by itself if the page is left alone, and not otherwise" with test_tabs {
+// Each of these is a way to change the pavement. Unpin is left out, as it takes a press first.
+type Touch = nothing | press | button(Str) | key(Str)
+
+test "the tour starts by itself if the pavement is left alone, and not otherwise" with test_tabs {
   set_time_limit(5m)
   viewer = Viewer.small()
-  is_touched = each(false, true)
-  if is_touched { viewer.hold_at(3.0, 0.0, 0.0, 0s) }
+  touch = each(Touch.nothing, :press, :button("Shake"), :button("Heart"), :key("p"), :key("up"))
+  match touch {
+    :nothing => {}
+    :press => viewer.hold_at(3.0, 0.0, 0.0, 0s)
+    :button(label) => viewer.tab.click(label)
+    :key(key) => viewer.tab.press(key)
+  }
+
   wait(39s)
   expect not viewer.tab.is_checked("Tour")
   wait(2s)
-  expect viewer.tab.is_checked("Tour") == not is_touched
+  expect viewer.tab.is_checked("Tour") == (touch == :nothing)
 }
 
-test "the tour doesn't break in on a pavement that has just been started over" with test_tabs {
+test "a pavement that's started over has its own forty seconds before the tour" with test_tabs {
   set_time_limit(5m)
   viewer = Viewer.small()
-  wait(38s)
+  wait(5s)
   viewer.tab.click("Start over with a side of 12")
-  wait(3s)
+  wait(39s)
   expect not viewer.tab.is_checked("Tour")
+  wait(2s)
+  expect viewer.tab.is_checked("Tour")
 }
