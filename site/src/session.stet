@@ -15,6 +15,8 @@ import ./world { Refusal, World }
 
 pub const sides: List<Side> = [12, 24, 36, 48]
 
+const idle_seconds: F32 = 40
+
 pub var world = first_world()
 pub var tool = Tool.pour
 pub var display = Display {}
@@ -28,8 +30,8 @@ var goal: Shape? = none
 
 pub var tour: Tour? = none
 
-// The tour starts by itself when this runs out, unless the viewer has taken over by then.
-var seconds_to_tour: F32? = if first_pace() == :boil { 40 } else { none }
+// The tour starts by itself when this runs out, unless the viewer has touched the pavement by then.
+var seconds_to_tour: F32? = if first_pace() == :boil { idle_seconds } else { none }
 
 // This counts the fresh starts, each of which needs a clean picture.
 pub var starts = 0
@@ -53,6 +55,7 @@ pub fn start_over(new_side: Side) {
   @hand.leave()
   @goal = none
   @starts += 1
+  if @seconds_to_tour is not none { @seconds_to_tour = idle_seconds }
 }
 
 fn take_over() { (@tour, @seconds_to_tour) = (none, none) }
@@ -83,7 +86,10 @@ pub fn flow_handful(flow: Flow) {
   report(@world.flow(flow, Vec2.zero(), @side.pow(3) / 200))
 }
 
-pub fn shake() { @world.start_shaking() }
+pub fn shake() {
+  @seconds_to_tour = none
+  @world.start_shaking()
+}
 
 pub fn unpin_all() { @world.unpin_all() }
 
