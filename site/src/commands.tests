@@ -55,3 +55,11 @@ test "the key for the next outline goes round all those that the pins allow" {
   )
   expect shapes_reached_past_pin(x, y, z) == allowed
 }
+
+test "a stack can be pinned and unpinned by the keyboard alone" {
+  tab = open_tab("/")
+  for key in ["h", "h", "x"] { tab.press(key) }
+  expect tab.screen().contains("Unpin 1")
+  tab.press("x")
+  expect not tab.screen().contains("Unpin")
+}
