@@ -1,4 +1,4 @@
-import test_tabs { css, open_tab, role, wait }
+import test_tabs { BrowserTab, css, open_tab, role, wait }
 import ./viewer { Viewer }
 
 with test_tabs
@@ -62,4 +62,54 @@ test "a stack can be pinned and unpinned by the keyboard alone" {
   expect tab.screen().contains("Unpin 1")
   tab.press("x")
   expect not tab.screen().contains("Unpin")
+}
+
+// The cursor starts in the middle. It steps across by a row of tiles, and down by half an edge.
+data Steps { across: Int, down: Int }
+
+fn walk(tab: BrowserTab, from: Steps, to: Steps) {
+  for _ in from.across..to.across { tab.press("shift+right") }
+  for _ in to.across..from.across { tab.press("shift+left") }
+  for _ in from.down..to.down { tab.press("shift+down") }
+  for _ in to.down..from.down { tab.press("shift+up") }
+}
+
+fn Viewer.point_at_steps(self, steps: Steps) {
+  @point_at(F64(steps.across), 0.0, F64(steps.across - steps.down) / 2.0)
+}
+
+// The last stroke starts on the knob at the bottom.
+test "a stroke does the same by the keys as by the mouse, with each tool and on a knob" {
+  set_time_limit(5m)
+  (tool, from, to) = each(
+    ("Pour", Steps { across: -5, down: 1 }, Steps { across: -5, down: 1 }),
+    ("Scoop", Steps { across: 4, down: -3 }, Steps { across: 4, down: -3 }),
+    ("Pin", Steps { across: -5, down: 0 }, Steps { across: 5, down: 0 }),
+    ("Pour", Steps { across: 0, down: 24 }, Steps { across: 0, down: 12 }),
+  )
+  var outcomes = List<(Int, Text)>()
+  viewer = Viewer.unshuffled()
+  tab = viewer.tab
+  tab.click(tool)
+  for is_by_keys in [false, true] {
+    tab.click("Start over with a side of 12")
+    if is_by_keys {
+      walk(tab, Steps { across: 0, down: 0 }, from)
+      tab.press("g")
+      walk(tab, from, to)
+      wait(1s)
+      tab.press("g")
+    } else {
+      viewer.point_at_steps(from)
+      tab.pointer_down()
+      viewer.point_at_steps(to)
+      wait(1s)
+      tab.pointer_up()
+    }
+
+    wait(1s)
+    outcomes.push((viewer.figure("cubes"), tab.texts(css("button", showing: "Unpin")).join("")))
+  }
+
+  expect outcomes[0] != (864, "") and outcomes[1] == outcomes[0]
 }
