@@ -17,6 +17,9 @@ main { display: grid; grid-template: 100dvh / 20.5rem 1fr; }
 .stage { position: relative; grid-area: 1 / 2; min-width: 0; }
 .stage canvas { position: absolute; inset: 0; width: 100%; height: 100%; touch-action: none; cursor: crosshair; }
 .stage.on-handle canvas { cursor: grab; }
+.cursor { position: absolute; inset: 0; width: 100%; height: 100%; pointer-events: none; filter: drop-shadow(0 0 1px black) drop-shadow(0 0 2px black); }
+.cursor circle { fill: none; stroke: white; stroke-width: 0.008; }
+.cursor.held circle { fill: #ffffff80; }
 .notice { position: absolute; inset: 45% 0 auto; text-align: center; }
 
 .caption {
@@ -36,6 +39,6 @@ main { display: grid; grid-template: 100dvh / 20.5rem 1fr; }
 }
 
 dialog.help { width: 34rem; color: #eef1fb; background: #121a33; border-color: var(--rule); }
-dialog.help h2 { font-weight: 500; color: var(--brass); }
+dialog.help h2 { font-weight: 500; color: var(--brass); outline: none; }
 dialog.help p { color: #c3cbe6; }
 dialog.help button { color: #171204; background: var(--brass); }

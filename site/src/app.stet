@@ -5,16 +5,17 @@ import graphics
 import widgets/toasts
 import widgets/tooltips
 import ./commands { Help, hear }
+import ./cursor { CursorRing }
 import ./panel { Panel }
 import ./scene { Scene }
 import ./session
 import ./world { World }
 
 // Every change to a World keeps its pinned stacks, and the page doesn't go round that: only
-// starting over makes a new world, and only the pointer and the Unpin button set or pull a pin.
+// starting over makes a new world, and only the hand and the Unpin button set or pull a pin.
 claim never uses World.new except [session.first_world, session.start_over]
 claim never uses World.unpin_all except [session.unpin_all]
-claim never uses World.set_pin_near except [session.press, session.point]
+claim never uses World.set_pin_near except [session.press, session.point, session.toggle_hold, session.move_cursor]
 
 var screen: HTMLCanvasElement? = none
 var has_gpu: Bool? = none
@@ -62,6 +63,9 @@ view Page() {
         on.pointercancel={session.leave(event)}
         on.pointerleave={session.leave(event)}
       ></canvas>
+      if session.cursor is some(cursor) {
+        <CursorRing cursor={cursor} side={session.side} is_held={session.is_held_by_keys}/>
+      }
       if @has_gpu == false { <p class="notice">"This page needs WebGPU."</p> }
       if session.tour is some(tour) { <p class="caption" role="status">{tour.caption()}</p> }
     </div>

@@ -7,18 +7,24 @@ import ./palettes { Theme }
 import ./session
 import ./shapes { Shape }
 
-table Order  | keys: Str | label: Str {
-  pour       | "up"      | "Pour in a handful"
-  scoop      | "down"    | "Scoop out a handful"
-  next_tool  | "h"       | "Next hand"
-  next_shape | "o"       | "Next outline"
-  pause      | "p"       | "Pause or boil"
-  shake      | "s"       | "Shake"
-  next_look  | "l"       | "Next look"
-  next_theme | "c"       | "Next colors"
-  boundary   | "b"       | "Show or hide the boundary"
-  tour       | "t"       | "Start or stop the tour"
-  help       | "?"       | "Help"
+table Order  | keys: Str     | label: Str {
+  pour       | "up"          | "Pour in a handful"
+  scoop      | "down"        | "Scoop out a handful"
+  left       | "shift+left"  | "Move the cursor left"
+  right      | "shift+right" | "Move the cursor right"
+  up         | "shift+up"    | "Move the cursor up"
+  down       | "shift+down"  | "Move the cursor down"
+  click      | "x"           | "Click at the cursor"
+  hold       | "g"           | "Hold at the cursor, or let go"
+  next_tool  | "h"           | "Next hand"
+  next_shape | "o"           | "Next outline"
+  pause      | "p"           | "Pause or boil"
+  shake      | "s"           | "Shake"
+  next_look  | "l"           | "Next look"
+  next_theme | "c"           | "Next colors"
+  boundary   | "b"           | "Show or hide the boundary"
+  tour       | "t"           | "Start or stop the tour"
+  help       | "?"           | "Help"
 }
 
 const commands = Order.all.map(order => Command { id: order, label: order.label, keys: order.keys })
@@ -32,6 +38,12 @@ pub fn hear(key: KeyEvent) {
   match (@listener.press(key, commands) else return) {
     :pour => session.flow_handful(:pour)
     :scoop => session.flow_handful(:scoop)
+    :left => session.move_cursor(-1, 0)
+    :right => session.move_cursor(1, 0)
+    :up => session.move_cursor(0, -1)
+    :down => session.move_cursor(0, 1)
+    :click => if not key.repeat { session.click_cursor() }
+    :hold => if not key.repeat { session.toggle_hold() }
     :next_tool => session.set_tool(after(session.tool, Tool.all))
     :next_shape => session.set_shape(next_shape())
     :pause => session.set_pace(if session.world.pace == :still { :boil } else { :still })
@@ -64,7 +76,8 @@ fn after<T: Equal + Copy>(current: T, all: [T]) -> T {
 pub view Help() {
   if @shows_help {
     <dialog.Dialog class="help" aria-label="Help" on.close={@shows_help = false}>
-      <h2>"Why do the corners freeze?"</h2>
+      // Otherwise Close would take the focus, and a short window would open at the bottom.
+      <h2 tabindex="-1" autofocus>"Why do the corners freeze?"</h2>
       <p>
         "Every pavement of these three diamonds is also a pile of cubes in the corner of a room. A cube may hop to a neighboring stack only if the stacks still descend like stairs. Of all the piles that allows, very nearly every one has six flat corners, so chance alone finds them."
       </p>

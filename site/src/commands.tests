@@ -30,6 +30,13 @@ test "the help explains the corners and lists the keys" {
   expect tab.count(role(:dialog)) == 0
 }
 
+test "the help opens at its title, in a window that's too short for all of it" {
+  tab = open_tab("/")
+  tab.resize(1000, 500)
+  tab.press("?")
+  expect tab.bounding_box(css("dialog h2")).y > 0.0
+}
+
 // The shapes that six presses of the key come to, with a pin on the top at (x, y, z).
 fn shapes_reached_past_pin(x: F64, y: F64, z: F64) -> Set<Shape> {
   viewer = Viewer.unshuffled()

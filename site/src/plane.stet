@@ -36,10 +36,12 @@ pub fn for_each_vertex<T>(value: fn(Coordinate, Coordinate) -> T) -> List<T> {
   List.filled_by(span * span, at => value(at % span - reach, at / span - reach))
 }
 
-// The camera that fits the hexagon in a picture, with a margin. `aspect` is its width over its
-// height.
+// The box that holds a hexagon whose side is 1, with a margin.
+pub const view_size = vec2(1.92, 2.2)
+
+// The camera that fits that box in a picture. `aspect` is the picture's width over its height.
 pub fn camera_for(side: Int, aspect: F32) -> Camera2d {
-  height = F32(side) * max(2.2, 1.92 / aspect)
+  height = F32(side) * max(view_size.y, view_size.x / aspect)
   size = vec2(height * aspect, height)
   Camera2d { top_left: size * -0.5, size }
 }

@@ -1,6 +1,7 @@
 // The world that's on show, and what the viewer has chosen.
 import shading { Vec2, vec2 }
 import widgets/toasts
+import ./cursor { Cursor }
 import ./hand { Hand, Tool }
 import ./outline { Outline, Side }
 import ./pace { Pace }
@@ -21,9 +22,14 @@ pub var world = first_world()
 pub var tool = Tool.pour
 pub var display = Display {}
 
-// The hand follows one pointer at a time, so that a second finger doesn't jerk it about.
+type Holder = pointer(id: Int) | keys
+
+// The hand has one holder at a time, so that a second finger doesn't jerk it about.
 var hand = Hand()
-var held_pointer: Int? = none
+var holder: Holder? = none
+
+// This is none until a key uses it, and again once the pointer is pressed.
+pub var cursor: Cursor? = none
 
 // The shape that the outline is on its way to.
 var goal: Shape? = none
@@ -40,6 +46,7 @@ pub live side = @world.pile.outline.side
 pub live shape = if @goal is not none { @goal } else { @current_shape }
 live current_shape = Shape.all.first_where(one => one.outline(@side) == @world.pile.outline)
 pub live lit_corner = @hand.corner(@world.pile.outline)
+pub live is_held_by_keys = @holder == :keys
 pub live pin_count = @world.pile.pin_count()
 
 pub fn first_world() -> World { World(Outline.hexagon(36), first_pace(), new_seed()) }
@@ -53,7 +60,7 @@ fn new_seed() -> u32 { u32.wrap(Random.below(1_000_000_000)) }
 pub fn start_over(new_side: Side) {
   @world = World(Outline.hexagon(new_side), @world.pace, new_seed())
   @hand.leave()
-  @goal = none
+  (@holder, @cursor, @goal) = (none, none, none)
   @starts += 1
   if @seconds_to_tour is not none { @seconds_to_tour = idle_seconds }
 }
@@ -122,33 +129,68 @@ fn place_under(event: PointerEvent) -> Vec2 {
   camera.top_left + vec2(F32(event.x), F32(event.y)) / size * camera.size
 }
 
+// The mouse can take the hand from the keys, so that it can always stop a stream.
 pub fn press(event: PointerEvent) {
-  if event.button != 0 or @held_pointer is not none { return }
+  if event.button != 0 or @holder is some(:pointer(_)) { return }
+  @cursor = none
+  press_at(place_under(event), :pointer(event.id))
+}
+
+pub fn point(event: PointerEvent) {
+  if is_followed(event) { point_at(place_under(event)) }
+}
+
+pub fn release(event: PointerEvent) {
+  if is_followed(event) { let_go() }
+}
+
+pub fn leave(event: PointerEvent) {
+  if not is_followed(event) { return }
+  @holder = none
+  @hand.leave()
+}
+
+fn is_followed(event: PointerEvent) -> Bool { @holder is none or @holder == :pointer(event.id) }
+
+pub fn move_cursor(across: Int, down: Int) {
+  if @holder is some(:pointer(_)) { return }
+  moved = (@cursor else Cursor()).moved(across, down, @side)
+  @cursor = moved
+  point_at(moved.place())
+}
+
+pub fn toggle_hold() {
+  match @holder {
+    none => {
+      shown = @cursor else Cursor()
+      @cursor = shown
+      press_at(shown.place(), :keys)
+    }
+    some(:keys) => let_go()
+    some(:pointer(_)) => {}
+  }
+}
+
+pub fn click_cursor() {
+  toggle_hold()
+  if @is_held_by_keys { let_go() }
+}
+
+fn press_at(place: Vec2, presser: Holder) {
   take_over()
-  @held_pointer = event.id
-  report(@hand.press(edit @world, place_under(event), @tool))
+  @holder = presser
+  report(@hand.press(edit @world, place, @tool))
 
   // A shape that's still on its way would pull against the knob.
   if @lit_corner is not none { @goal = none }
 }
 
-pub fn point(event: PointerEvent) {
-  if is_followed(event) { report(@hand.move_to(edit @world, place_under(event))) }
-}
+fn point_at(place: Vec2) { report(@hand.move_to(edit @world, place)) }
 
-pub fn release(event: PointerEvent) {
-  if not is_followed(event) { return }
-  @held_pointer = none
+fn let_go() {
+  @holder = none
   @hand.release()
 }
-
-pub fn leave(event: PointerEvent) {
-  if not is_followed(event) { return }
-  @held_pointer = none
-  @hand.leave()
-}
-
-fn is_followed(event: PointerEvent) -> Bool { @held_pointer is none or @held_pointer == event.id }
 
 fn report(refusal: Refusal?) {
   if refusal is some(reason) { explain(reason) }

@@ -1,0 +1,34 @@
+import test_tabs { css, open_tab }
+
+test "the ring is drawn where the keys point, stays in sight, and goes at a press of the mouse"
+    with test_tabs {
+  tab = open_tab("/")
+  (width, height) = each((1000, 700), (360, 740))
+  tab.resize(width, height)
+  tab.click("Start over with a side of 12")
+  expect tab.count(css(".cursor")) == 0
+
+  for _ in 0..5 { tab.press("shift+left") }
+  for _ in 0..30 { tab.press("shift+up") }
+  (stage, ring) = (tab.bounding_box(css("canvas")), tab.bounding_box(css(".cursor circle")))
+  edge = min(stage.height / 2.2, stage.width / 1.92) / 12.0
+  expect (ring.x + ring.width / 2.0 - (stage.x + stage.width / 2.0 - 5.0 * 0.866 * edge)).abs()
+    < 1.0
+  expect (ring.y + ring.height / 2.0 - (stage.y + stage.height / 2.0 - 12.0 * edge)).abs() < 1.0
+
+  tab.click(css("canvas"))
+  expect tab.count(css(".cursor")) == 0
+}
+
+test "what the keys hold is let go by starting over or by the mouse, but not by a key's repeat"
+    with test_tabs {
+  tab = open_tab("/")
+  tab.key_down("g")
+  tab.key_repeat("g")
+  tab.key_up("g")
+  expect tab.count(css(".cursor.held")) == 1
+
+  tab.click(each("Start over with a side of 12", css("canvas")))
+  tab.press("shift+left")
+  expect tab.count(css(".cursor")) == 1 and tab.count(css(".cursor.held")) == 0
+}
