@@ -1,4 +1,6 @@
 // The page: it finds a GPU, and steps and draws the world on each frame.
+must only panic explicitly
+
 import browser
 import gpu
 import graphics
@@ -15,7 +17,13 @@ import ./world { World }
 // starting over makes a new world, and only the hand and the Unpin button set or pull a pin.
 claim never uses World.new except [session.first_world, session.start_over]
 claim never uses World.unpin_all except [session.unpin_all]
-claim never uses World.set_pin_near except [session.press, session.point, session.toggle_hold, session.move_cursor]
+
+claim never uses World.set_pin_near except [
+  session.press,
+  session.point,
+  session.toggle_hold,
+  session.move_cursor,
+]
 
 var screen: HTMLCanvasElement? = none
 var has_gpu: Bool? = none

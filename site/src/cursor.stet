@@ -1,17 +1,19 @@
 // Where the keyboard points. It steps over a grid that has the middle of every top, and every place
 // where a knob can be.
 import shading { Vec2, vec2 }
-import ./outline { Side }
+import ./outline { Side, longest_side }
 import ./plane { row_gap, view_size }
 
-pub type Cursor { across: Int = 0, down: Int = 0 }
+pub type Steps = Int where -2 * longest_side <= it <= 2 * longest_side
+
+pub type Cursor { across: Steps = 0, down: Steps = 0 }
 
 pub fn Cursor.new() -> Cursor { Cursor {} }
 
 pub fn Cursor.place(self) -> Vec2 { vec2(F32(@across) * row_gap, F32(@down) / 2) }
 
 // It stays in the box around the hexagon, and so in sight.
-pub fn Cursor.moved(self, across: Int, down: Int, side: Side) -> Cursor {
+pub fn Cursor.moved(self, across: Steps, down: Steps, side: Side) -> Cursor {
   Cursor {
     across: (@across + across).clamp(-side, side),
     down: (@down + down).clamp(-2 * side, 2 * side),

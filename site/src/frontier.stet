@@ -13,6 +13,7 @@ pub Climate is vector
 data Readings { previous: F32 = 0, latest: F32 = 0 }
 
 pub type Frontier { readings: Grid<Readings>, pub readonly climates: Grid<Climate> }
+  where readings.cells.size == span * span
 
 pub fn Frontier.new() -> Frontier {
   Frontier {

@@ -27,6 +27,8 @@ pub type Frost {
   pub readonly frozen_percent: Int = 0,
   pub readonly age: F32 = 0,
 }
+  claim @levels.size == span * span and @warmth.size == span * span
+  claim @previous.size == span * span and @latest.size == span * span
 
 // Nothing has been seen to stay still yet. The tips start coolest, so the frost creeps in from
 // them.
@@ -76,7 +78,11 @@ fn Frost.percent_frozen_in(self, pile: Pile) -> Int {
   side = pile.outline.side
   var paved = 0, frozen = 0
   for u in -side..side {
+    invariant u <= 0 or paved > 0
+
     for v in -side..side {
+      invariant u < 0 or (u == 0 and v <= 0) or paved > 0
+
       if not is_paved(pile.outline, Triangle { u, v, points_right: true }) { continue }
       warmth = @latest[slot_of(u, v)] + @latest[slot_of(u + 1, v)] + @latest[slot_of(u + 1, v + 1)]
       paved += 1

@@ -2,7 +2,7 @@
 // hexagon, with y running down. A lattice point is the same place as (u, v), which tiling.stet
 // uses.
 import shading { Camera2d, Vec2, floor, vec2 }
-import ./outline { Corner, Outline, Stack }
+import ./outline { Corner, Height, Outline, Stack }
 import ./tiling { Coordinate, Triangle, reach }
 
 // The distance between two rows of the lattice.
@@ -13,7 +13,7 @@ pub fn place_of(point: Vec2) -> Vec2 {
 }
 
 // The middle of the top of a stack.
-pub fn top_of(stack: Stack, height: Int) -> Vec2 {
+pub fn top_of(stack: Stack, height: Height) -> Vec2 {
   place_of(vec2(F32(stack.x - height), F32(stack.y - height)) + 0.5)
 }
 

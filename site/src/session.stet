@@ -1,7 +1,7 @@
 // The world that's on show, and what the viewer has chosen.
 import shading { Vec2, vec2 }
 import widgets/toasts
-import ./cursor { Cursor }
+import ./cursor { Cursor, Steps }
 import ./hand { Hand, Tool }
 import ./outline { Outline, Side }
 import ./pace { Pace }
@@ -108,7 +108,7 @@ pub fn toggle_boundary() { @display.shows_boundary = not @display.shows_boundary
 
 pub fn advance(seconds: F32) {
   report(@hand.hold(edit @world, seconds))
-  if @goal is some(wanted) { glide_toward(wanted.outline(@side), seconds) }
+  if @goal is some(wanted) { glide_toward(wanted, seconds) }
   if edit @tour is some(under_way) { under_way.advance(edit @world, seconds) }
   if @seconds_to_tour is some(left) {
     if left > seconds { @seconds_to_tour = left - seconds } else { toggle_tour() }
@@ -117,10 +117,15 @@ pub fn advance(seconds: F32) {
   @world.step(seconds)
 }
 
-fn glide_toward(outline: Outline, seconds: F32) {
-  refusal = @world.glide(outline, seconds)
+fn glide_toward(wanted: Shape, seconds: F32) {
+  refusal = glide(edit @world, wanted, seconds)
   report(refusal)
-  if refusal is not none or @world.pile.outline == outline { @goal = none }
+  if refusal is not none or @world.pile.outline == wanted.outline(@side) { @goal = none }
+}
+
+// The prover can't follow a var, so this takes the world as a parameter.
+fn glide(edit gliding: World, wanted: Shape, seconds: F32) -> Refusal? {
+  gliding.glide(wanted.outline(gliding.pile.outline.side), seconds)
 }
 
 fn place_under(event: PointerEvent) -> Vec2 {
@@ -152,7 +157,7 @@ pub fn leave(event: PointerEvent) {
 
 fn is_followed(event: PointerEvent) -> Bool { @holder is none or @holder == :pointer(event.id) }
 
-pub fn move_cursor(across: Int, down: Int) {
+pub fn move_cursor(across: Steps, down: Steps) {
   if @holder is some(:pointer(_)) { return }
   moved = (@cursor else Cursor()).moved(across, down, @side)
   @cursor = moved

@@ -6,7 +6,7 @@ import ./glimpses { Glimpses }
 import ./outline { Stack, longest_side }
 import ./pile { Pile }
 import ./plane { span }
-import ./tiling { reach }
+import ./tiling { Coordinate, reach }
 
 // `level` is tiling.level, except that 3.5 means three whole cubes and the lower half of a fourth.
 // `relief` is above 0 where the pile juts out, and below 0 in a hollow.
@@ -27,6 +27,10 @@ pub type Spots {
   levels: Grid<F32>,
   pub readonly grid: Grid<Spot>,
 }
+  where columns.cells.size == longest_side * longest_side
+    and leeways.cells.size == longest_side * longest_side
+    and levels.width == span
+    and levels.height == span
 
 pub fn Spots.new() -> Spots {
   Spots {
@@ -110,7 +114,7 @@ fn Column.height_at(self, time: F32) -> F32 {
   mix(@previous, @latest, smoothstep(0, 0.5, time))
 }
 
-fn level_behind(heights: Grid<F32>, u: Int, v: Int) -> F32 {
+fn level_behind(heights: Grid<F32>, u: Coordinate, v: Coordinate) -> F32 {
   (first, last) = (max(0, -min(u, v)), longest_side - max(u, v))
   for z in first..last {
     filled = saturate(heights.at(u + z, v + z) - F32(z))
@@ -120,7 +124,7 @@ fn level_behind(heights: Grid<F32>, u: Int, v: Int) -> F32 {
   F32(max(first, last))
 }
 
-fn mean_around(levels: Grid<F32>, x: Int, y: Int) -> F32 {
+fn mean_around(levels: Grid<F32>, x: Size, y: Size) -> F32 {
   behind = levels.at(x - 1, y) + levels.at(x, y - 1) + levels.at(x - 1, y - 1)
   ahead = levels.at(x + 1, y) + levels.at(x, y + 1) + levels.at(x + 1, y + 1)
   (behind + ahead) / 6

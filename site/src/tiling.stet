@@ -106,6 +106,8 @@ fn rows_from_side(triangle: Triangle, side: Int, corner: Corner) -> Int {
 }
 
 pub fn is_paved(outline: Outline, triangle: Triangle) -> Bool {
+  // No bite reaches the middle, so there's always some pavement.
+  claim if triangle.u == 0 and triangle.v == 0 { result }
   claim never panics
 
   is_clear_of(outline, triangle, :top)

@@ -72,7 +72,8 @@ pub fn World.step(edit self, seconds: F32) {
 
 fn World.shuffle_for(edit self, seconds: F32) {
   tries = @tries_for(@pace.sweeps_per_second * seconds)
-  @moves += shuffle(edit @pile, edit @dice, tries)
+  made = shuffle(edit @pile, edit @dice, tries)
+  @moves = @moves.checked_add(made) else panic("that many moves would take thousands of years")
 }
 
 // The sweeps that a shape needs to settle grow with the square of its side. At this rate a heap of
