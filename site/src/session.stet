@@ -107,6 +107,11 @@ pub fn set_theme(theme: Theme) { @display.theme = theme }
 pub fn toggle_boundary() { @display.shows_boundary = not @display.shows_boundary }
 
 pub fn advance(seconds: F32) {
+  // Time alone, and so the tour, never starts over or touches a pin.
+  claim never uses start_over
+  claim never uses World.unpin_all
+  claim never uses World.set_pin_near
+
   report(@hand.hold(edit @world, seconds))
   if @goal is some(wanted) { glide_toward(wanted, seconds) }
   if edit @tour is some(under_way) { under_way.advance(edit @world, seconds) }

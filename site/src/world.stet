@@ -51,6 +51,15 @@ pub type World {
   claim every method except [flow, reshape, glide] { @pile.cubes == old @pile.cubes }
   claim every method except [reshape, glide] { @pile.outline == old @pile.outline }
 
+  // A shake begins only when it's asked for, or with an edit at a boil.
+  claim every method except [start_shaking] {
+    if @is_shaking() { old @is_shaking() or old @pace == :boil }
+  }
+  claim every method except [start_shaking, jolt, flow, set_pin_near, unpin_all, reshape, glide] {
+    if @is_shaking() { old @is_shaking() }
+  }
+  claim every method except [set_pace] { @pace == old @pace }
+
 pub fn World.new(outline: Outline, pace: Pace, seed: u32) -> World {
   claim result.pile.outline == outline and every stack: Stack { not result.pile.is_pinned(stack) }
 
@@ -79,6 +88,8 @@ fn World.shuffle_for(edit self, seconds: F32) {
 // The sweeps that a shape needs to settle grow with the square of its side. At this rate a heap of
 // any size slumps in a couple of seconds.
 fn World.shake_for(edit self, seconds: F32) {
+  proved require @is_shaking()
+
   @shaking_left -= seconds
   tries = @tries_for(1.6 * F32(@pile.outline.side).powi(2) * seconds)
   toss = shake(edit @pile, edit @dice, tries) else return
