@@ -15,6 +15,7 @@ const cooling: F32 = 0.12
 // full. With fewer, the middle would pass for frozen at a gentle pace.
 const sweeps_to_cool: F32 = 24
 
+// The rings are spaced by age, and come as often at a simmer as at a boil.
 const sweeps_to_age: F32 = 6
 
 // `latest` is `warmth` after a blur, which rounds its edge, and `previous` is what that was before.
