@@ -1,4 +1,4 @@
-import test_tabs { wait }
+import test_tabs { css, wait }
 import ./viewer { Viewer }
 
 test "a heart's icon has a notch at the top" {
@@ -21,4 +21,40 @@ test "a shape's button bites the corners that it should, and Hexagon mends them"
   wait(2s)
   viewer.settle()
   expect viewer.corners() == [:gold, :red, :blue, :gold, :red, :blue]
+}
+
+test "a shape that a pin refuses changes nothing, and another is then reached" with test_tabs {
+  set_time_limit(5m)
+  viewer = Viewer.fresh(36, pins: [(17, 17)])
+  viewer.tab.click("Heart")
+  expect viewer.shows("Hexagon", 23_328) and viewer.is_told_of_pin()
+  wait(2s)
+  expect viewer.shows("Hexagon", 23_328)
+
+  viewer.tab.click("Trefoil")
+  wait(2s)
+  expect viewer.shows("Trefoil", 20_421)
+}
+
+test "a shape that a pin refuses starts no shake at a boil, where another does" with test_tabs {
+  set_time_limit(5m)
+  viewer = Viewer.fresh(36, pins: [(17, 17)])
+  viewer.tab.click("Boil")
+  viewer.tab.click("Heart")
+  wait(300ms)
+  expect viewer.tab.count(css(".busy")) == 0 and viewer.shows("Hexagon", 23_328)
+
+  viewer.tab.click("Trefoil")
+  wait(300ms)
+  expect viewer.tab.count(css(".busy")) == 1
+}
+
+test "a shape that's on its way carries on when another is refused" with test_tabs {
+  set_time_limit(5m)
+  viewer = Viewer.fresh(12, pins: [(5, 5)])
+  viewer.tab.click("Trefoil")
+  wait(300ms)
+  viewer.tab.click("Heart")
+  wait(2s)
+  expect viewer.shows("Trefoil", 759) and viewer.is_told_of_pin()
 }

@@ -91,3 +91,12 @@ test "a pavement that's started over has its own forty seconds before the tour" 
   wait(2s)
   expect viewer.tab.is_checked("Tour")
 }
+
+test "the tour begins at the first stop that the pins allow" with test_tabs {
+  set_time_limit(5m)
+  viewer = Viewer.fresh(12, pins: [(5, 5)])
+  viewer.tab.click("Tour")
+  expect viewer.tab.texts(css(".caption")) == ["Three bites leave three lobes."]
+  wait(6s)
+  expect viewer.shows("Trefoil", 691) and not viewer.is_told_of_pin()
+}

@@ -29,6 +29,28 @@ pub fn Viewer.unshuffled() -> Viewer {
   viewer
 }
 
+// A pavement that has never been shuffled, with the Pin tool in hand and these stacks pinned.
+pub fn Viewer.fresh(side: Int, pins: [(Int, Int)] = []) -> Viewer {
+  viewer = Viewer { tab: Viewer().tab, side }
+  viewer.tab.click("Still")
+  viewer.tab.click("Start over with a side of {side}")
+  viewer.tab.click("Pin")
+  for (x, y) in pins {
+    height = (side * 3 / 2 - 1 - x - y).clamp(0, side)
+    viewer.hold_at(F64(x) + 0.5, F64(y) + 0.5, F64(height), 0s)
+  }
+
+  viewer
+}
+
+pub fn Viewer.shows(self, shape: Str, cubes: Int) -> Bool {
+  @tab.attribute(shape, "aria-pressed") == "true" and @figure("cubes") == cubes
+}
+
+pub fn Viewer.is_told_of_pin(self) -> Bool {
+  @tab.screen().contains("A pinned stack is in the way.")
+}
+
 // Stops the shuffling, and looks once the picture has caught up.
 pub fn Viewer.settle(self) {
   @tab.click("Still")
