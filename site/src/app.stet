@@ -8,6 +8,7 @@ import widgets/toasts
 import widgets/tooltips
 import ./commands { Help, hear }
 import ./cursor { CursorRing }
+import ./hand { Hand }
 import ./panel { Panel }
 import ./scene { Scene }
 import ./session
@@ -24,6 +25,9 @@ claim never uses World.set_pin_near except [
   session.toggle_hold,
   session.move_cursor,
 ]
+
+// Only a knob goes partway to an outline that the pins refuse.
+claim never uses World.reshape except [World.glide, Hand.move_to]
 
 var screen: HTMLCanvasElement? = none
 var has_gpu: Bool? = none

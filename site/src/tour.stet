@@ -36,6 +36,13 @@ pub fn Tour.advance(edit self, edit world: World, seconds: F32) {
   spec wanted = (old @stop).cubes(before.outline.side)
   claim keeps_pins(before, world.pile) and world.pile.outline.side == before.outline.side
 
+  // A stop that the pins refuse changes nothing, and is never the one whose caption shows.
+  claim if not before.pins_allow((old @stop).shape.outline(before.outline.side)) {
+    identical(world, old world)
+  }
+
+  claim world.pile.pins_allow(@stop.shape.outline(before.outline.side))
+
   // Once the outline is in place, the count only goes toward the stop's, and never past it.
   claim if before.outline == (old @stop).shape.outline(before.outline.side) {
     world.pile.outline == before.outline

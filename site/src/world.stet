@@ -216,6 +216,10 @@ pub fn World.reshape(edit self, goal: Outline, most_steps: Size) -> Refusal? {
 pub fn World.glide(edit self, goal: Outline, seconds: F32) -> Refusal? {
   require goal.side == @pile.outline.side
   claim has_reshaped(old @pile, @pile, goal, result)
+  claim (result is none) == (old @pile).pins_allow(goal)
+  claim if result is not none {
+    identical(@pile, old @pile) and identical(@shaking_left, old @shaking_left)
+  }
 
   @owed_steps += F32(goal.side) / 2 * seconds
   @reshape(goal, take_whole(edit @owed_steps))
