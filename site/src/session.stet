@@ -72,7 +72,7 @@ pub fn toggle_tour() {
   take_over()
   if was_touring { return }
   @world.set_pace(:boil)
-  (@tour, @goal) = (Tour(), none)
+  (@tour, @goal) = (Tour(@world.pile), none)
 }
 
 pub fn set_tool(chosen: Tool) { @tool = chosen }
@@ -82,9 +82,13 @@ pub fn set_pace(chosen: Pace) {
   @world.set_pace(chosen)
 }
 
+// If the pins refuse it, the shape that was on its way carries on, even if that was the tour's.
 pub fn set_shape(chosen: Shape) {
+  if @tour is some(under_way) { @goal = under_way.shape() }
   take_over()
-  @goal = chosen
+  refusal = glide(edit @world, chosen, 0)
+  report(refusal)
+  if refusal is none { @goal = chosen }
 }
 
 // A handful is half a percent of the room.

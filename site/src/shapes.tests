@@ -58,3 +58,18 @@ test "a shape that's on its way carries on when another is refused" with test_ta
   wait(2s)
   expect viewer.shows("Trefoil", 759) and viewer.is_told_of_pin()
 }
+
+// The heart's bite is two tiles deep by then, and has yet to change a stack.
+test "a shape stops where it is if a pin that's set on the way refuses it" with test_tabs {
+  set_time_limit(5m)
+  viewer = Viewer.fresh(12)
+  viewer.tab.click("Heart")
+  wait(400ms)
+  viewer.hold_at(5.5, 5.5, 7.0, 0s)
+  wait(2s)
+  expect viewer.is_told_of_pin() and viewer.figure("cubes") == 864
+  expect viewer.tab.count(css("[aria-label=Outline] [aria-pressed=true]")) == 0
+
+  viewer.look()
+  expect viewer.hue_at(0.5, 0.5, 12.0) == :dark and viewer.hue_at(2.8, 2.8, 12.0) == :gold
+}

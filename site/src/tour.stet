@@ -1,7 +1,7 @@
 // A tour, for a viewer who would rather watch. It makes the same edits that a hand can.
 import shading { direction }
 import ./outline { Side }
-import ./pile { keeps_pins }
+import ./pile { Pile, keeps_pins }
 import ./pouring { Flow, can_flow_anywhere }
 import ./shapes { Shape }
 import ./world { World, take_whole }
@@ -22,15 +22,29 @@ table Stop  | shape: Shape | percent: Int | caption: Str {
 
 fn Stop.cubes(self, side: Side) -> Int { side.pow(3) * @percent / 100 }
 
-pub type Tour { stop: Stop = :heart, rested: F32 = 0, owed_cubes: F32 = 0 }
+fn Stop.is_open(self, pile: Pile) -> Bool { pile.can_reshape(@shape.outline(pile.outline.side)) }
 
-pub fn Tour.new() -> Tour { Tour {} }
+// This stop, or else the next whose shape the pins allow. No pin refuses the last, a hexagon.
+fn Stop.or_next_open(self, pile: Pile) -> Stop {
+  claim result.is_open(pile)
+  claim every stop: Stop { if Int(self) <= Int(stop) < Int(result) { not stop.is_open(pile) } }
+
+  Stop.all.first_where(stop => Int(stop) >= Int(self) and stop.is_open(pile)) else :circle
+}
+
+pub type Tour { stop: Stop, rested: F32 = 0, owed_cubes: F32 = 0 }
+
+pub fn Tour.new(pile: Pile) -> Tour {
+  claim result.stop.is_open(pile)
+
+  Tour { stop: Stop.heart.or_next_open(pile) }
+}
 
 pub fn Tour.caption(self) -> Str { @stop.caption }
 
+pub fn Tour.shape(self) -> Shape { @stop.shape }
+
 // At each stop the outline changes first, then the cubes, and then the shuffle is left to itself.
-// What a pin refuses is left undone. The tour looks ahead for that, since most frames are too short
-// to take a step or pour a cube, and so would bring no refusal.
 pub fn Tour.advance(edit self, edit world: World, seconds: F32) {
   spec before = old world.pile
   spec wanted = (old @stop).cubes(before.outline.side)
@@ -49,9 +63,14 @@ pub fn Tour.advance(edit self, edit world: World, seconds: F32) {
       and min(before.cubes, wanted) <= world.pile.cubes <= max(before.cubes, wanted)
   }
 
-  outline = world.pile.outline
-  goal = @stop.shape.outline(outline.side)
-  if outline != goal and world.pile.can_reshape(outline.step_toward(goal)) {
+  // A stroke that was begun before the tour can still set a pin.
+  if not @stop.is_open(world.pile) {
+    self = Tour { stop: @stop.or_next_open(world.pile) }
+    return
+  }
+
+  goal = @stop.shape.outline(world.pile.outline.side)
+  if world.pile.outline != goal {
     _ = world.glide(goal, seconds / 2)
     return
   }
@@ -60,11 +79,13 @@ pub fn Tour.advance(edit self, edit world: World, seconds: F32) {
 
   @rested += seconds
   if @rested >= rest_seconds {
-    self = Tour { stop: Stop.all[(Int(@stop) + 1) % Stop.all.size] }
+    self = Tour { stop: Stop.all[(Int(@stop) + 1) % Stop.all.size].or_next_open(world.pile) }
   }
 }
 
 // Returns whether there's more to pour or scoop. The spout circles, so that no tower builds up.
+// This looks ahead for cubes that the pins refuse, since most frames are too short to pour one, and
+// so would bring no refusal.
 fn Tour.fill(edit self, edit world: World, seconds: F32) -> Bool {
   side = world.pile.outline.side
   lacking = @stop.cubes(side) - world.pile.cubes

@@ -3,49 +3,69 @@ import ./outline { Outline, Stack }
 import ./viewer { Viewer }
 import ./world { pin }
 
-// The outline and the cubes at the end of each stop, once round.
-fn go_round(edit world: World) -> List<(Outline, Int)> {
-  var tour = Tour(), ends = List<(Outline, Int)>()
+// Each stop whose caption shows, with the outline and the cubes at its end, once round.
+fn go_round(edit world: World) -> List<(Stop, Outline, Int)> {
+  var tour = Tour(world.pile), ends = List<(Stop, Outline, Int)>()
+  first = tour.stop
   for _ in 0..4000 {
     stop = tour.stop
     tour.advance(edit world, 0.1)
-    if tour.stop != stop { ends.push((world.pile.outline, world.pile.cubes)) }
-    if ends.size == Stop.all.size { break }
+    if tour.stop == stop { continue }
+    ends.push((stop, world.pile.outline, world.pile.cubes))
+    if tour.stop == first { return ends }
   }
 
-  expect tour.stop == :heart
-  ends
+  panic("the tour has stalled")
 }
 
 test "the tour reaches the shape and the level of each stop" {
   var world = World(Outline.hexagon(12), :boil, 1)
   expect go_round(edit world)
-    == Stop.all.map(stop => (stop.shape.outline(12), 1728 * stop.percent / 100))
+    == Stop.all.map(stop => (stop, stop.shape.outline(12), 1728 * stop.percent / 100))
 }
 
 test "pins can hold the tour back, but can't stall it" {
   var world = World(Outline.hexagon(12), :boil, 1)
   for k in 0..12 { world.set_pin_near(direction(F32(k)) * 5, true) }
-  expect go_round(edit world).size == Stop.all.size
+  allowed = Stop.all.filter(stop => world.pile.can_reshape(stop.shape.outline(12)))
+  expect go_round(edit world).map(end => end.0) == allowed
 }
 
-// One pin keeps out the heart's bite, and a pin in every stack keeps out its cubes too. Most frames
-// are too short for a whole step or cube, and the tour has to rest in those as well.
-test "a stop that pins refuse takes no longer than any other, at any frame rate" {
+test "the tour passes over the stops whose shapes a pin refuses" {
+  var world = World(Outline.hexagon(12), :boil, 1)
+  pin(edit world, Stack { x: 5, y: 5 })
+  ends = go_round(edit world)
+  expect ends[0] == (:trefoil, Shape.trefoil.outline(12), 691)
+  expect ends.map(end => end.0) == [:trefoil, :low, :star, :high, :pinwheel, :circle]
+}
+
+test "the tour leaves a stop at once if a new pin refuses its shape" {
+  var world = World(Outline.hexagon(12), :still, 1), tour = Tour(world.pile)
+  tour.advance(edit world, 0.5)
+  pin(edit world, Stack { x: 5, y: 5 })
+  before = copy world.pile
+  tour.advance(edit world, 0.5)
+  expect tour.stop == :trefoil and world.pile == before
+}
+
+// One pin keeps out the heart, and a pin in every stack keeps out all the bites and the cubes. Most
+// frames are too short for a whole step or cube, and the tour has to rest in those as well.
+test "a stop whose cubes the pins refuse takes no longer than any other, at any frame rate" {
   (frames_per_second, is_all_pinned) = (each(20, 60, 144), each(false, true))
-  var world = World(Outline.hexagon(12), :boil, 1), tour = Tour(), frames = 0
+  var world = World(Outline.hexagon(12), :boil, 1)
   pin(edit world, Stack { x: 5, y: 5 })
   if is_all_pinned {
     for at in 0..144 { pin(edit world, Stack { x: at / 12, y: at % 12 }) }
   }
 
-  while tour.stop == :heart {
+  var tour = Tour(world.pile), frames = 0
+  while tour.stop == if is_all_pinned { :low } else { :trefoil } {
     tour.advance(edit world, 1 / F32(frames_per_second))
     frames += 1
   }
 
-  expect world.pile.outline != Shape.heart.outline(12)
-  expect world.pile.cubes == if is_all_pinned { 864 } else { 933 }
+  expect world.pile.outline == (if is_all_pinned { Shape.hexagon } else { :trefoil }).outline(12)
+  expect world.pile.cubes == if is_all_pinned { 864 } else { 691 }
   expect 22 <= frames / frames_per_second < 27
 }
 
@@ -99,4 +119,16 @@ test "the tour begins at the first stop that the pins allow" with test_tabs {
   expect viewer.tab.texts(css(".caption")) == ["Three bites leave three lobes."]
   wait(6s)
   expect viewer.shows("Trefoil", 691) and not viewer.is_told_of_pin()
+}
+
+test "choosing a shape that's refused ends the tour, but not the shape that it had begun"
+    with test_tabs {
+  set_time_limit(5m)
+  viewer = Viewer.fresh(12, pins: [(5, 5)])
+  viewer.tab.click("Tour")
+  wait(500ms)
+  viewer.tab.click("Heart")
+  wait(1500ms)
+  expect viewer.is_told_of_pin() and not viewer.tab.is_checked("Tour")
+  expect viewer.tab.attribute("Trefoil", "aria-pressed") == "true"
 }

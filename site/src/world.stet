@@ -212,7 +212,8 @@ pub fn World.reshape(edit self, goal: Outline, most_steps: Size) -> Refusal? {
   none
 }
 
-// The same, at a speed that takes the deepest bite in about a second.
+// The same, at a speed that takes the deepest bite in about a second, except that a goal which the
+// pins don't allow is refused whole.
 pub fn World.glide(edit self, goal: Outline, seconds: F32) -> Refusal? {
   require goal.side == @pile.outline.side
   claim has_reshaped(old @pile, @pile, goal, result)
@@ -221,6 +222,7 @@ pub fn World.glide(edit self, goal: Outline, seconds: F32) -> Refusal? {
     identical(@pile, old @pile) and identical(@shaking_left, old @shaking_left)
   }
 
+  if not @pile.can_reshape(goal) { return :pinned }
   @owed_steps += F32(goal.side) / 2 * seconds
   @reshape(goal, take_whole(edit @owed_steps))
 }
