@@ -233,6 +233,16 @@ pub fn Pile.can_reshape(self, outline: Outline) -> Bool {
   true
 }
 
+// Whether a stack is pinned, and an outline would change it.
+pub fn Pile.is_in_way_of(self, stack: Stack, outline: Outline) -> Bool {
+  @is_pinned(stack) and outline.fit(stack, @height(stack)) != @height(stack)
+}
+
+// So a refusal always has a pin to show for it.
+pub proof fn only_pins_in_the_way_refuse(pile: Pile, outline: Outline) {
+  claim pile.pins_allow(outline) == every stack: Stack { not pile.is_in_way_of(stack, outline) }
+}
+
 // A new cube has to lean on the two stacks behind it, or on the walls.
 pub inline fn Pile.has_room_on(self, stack: Stack) -> Bool {
   claim result == (not @is_pinned(stack) and @allows(changed(@heights, stack, 1)))

@@ -1,21 +1,49 @@
 import test_tabs { wait }
 import ./dice { Dice }
 import ./hand { Hand }
-import ./outline { Outline }
+import ./outline { Corner }
 import ./shuffle { shake }
 import ./tiling { tile_at }
 import ./viewer { Viewer }
-import ./world { World }
+import ./world { World, pin }
 
 test "a pin that a bite has hidden is neither drawn nor found" {
   var pile = Pile.sloped(Outline.hexagon(8))
   corner = Stack { x: 0, y: 0 }
   pile.set_pin(corner, true)
-  expect pins_of(pile).map(pin => pin.foot) == [vec2(0, -7.5)]
+  expect pins_of(pile, none).map(pin => pin.foot) == [vec2(0, -7.5)]
   expect pin_near(pile, vec2(0, -7.5)) == corner
 
   expect pile.reshape(pile.outline.with_bite(:top, 1, 1))
-  expect pins_of(pile).is_empty() and pin_near(pile, vec2(0, -7.5)) is none
+  expect pins_of(pile, none).is_empty() and pin_near(pile, vec2(0, -7.5)) is none
+}
+
+// Which stacks an outline would change is found by giving it to a copy that has no pins.
+test "the marked pins are those whose stacks a refused outline would change" (seed: u32) {
+  var dice = Dice(seed), world = World(any_outline(edit dice), :still, seed)
+  world.start_shaking()
+  world.step(0.5)
+  var unpinned = copy world.pile
+  stacks = List.filled_by(64, at => Stack { x: at / 8, y: at % 8 }).filter(_ => dice.below(4) == 0)
+  for stack in stacks { pin(edit world, stack) }
+
+  (before, goal) = (copy world.pile, any_outline(edit dice))
+  _ = if dice.below(2) == 0 { world.reshape(goal, 8) } else { world.glide(goal, 0.3) }
+  expect unpinned.reshape(goal)
+  in_way = stacks.filter(stack => unpinned.height(stack) != before.height(stack))
+  expect pins_of(world.pile, world.refused)
+      .filter(shown => shown.is_marked)
+      .map(shown => shown.foot)
+    == in_way.map(stack => top_of(stack, before.height(stack)))
+}
+
+fn any_outline(edit dice: Dice) -> Outline {
+  var outline = Outline.hexagon(8)
+  for corner in Corner.all {
+    outline = outline.with_bite(corner, dice.below(5), dice.below(5))
+  }
+
+  outline
 }
 
 test "a click on the top of any stack means that stack, and then finds its pin" {
@@ -86,7 +114,7 @@ test "a click pulls the pin that's drawn under it, or else pins the top that is"
   for _ in 0..20 {
     place = spot + vec2(dice.fraction() - 0.5, dice.fraction() - 0.5) * 5
     before = copy world.pile
-    uppermost = pins_of(before).last_where(pin => pin.color_at(place, 0.0001).a > 0.5)
+    uppermost = pins_of(before, none).last_where(pin => pin.color_at(place, 0.0001).a > 0.5)
     changed = click(edit world, place)
     if uppermost is some(pin) {
       expect changed.map(stack => top_of(stack, before.height(stack))) == [pin.foot]

@@ -105,8 +105,15 @@ fn tiles_at(spots: Grid<Spot>, paint: Paint, place: Vec2, frozen: F32) -> Rgb {
 }
 
 fn draw_pieces(edit pass: RenderPass, world: World, paint: Paint, lit_corner: Corner?) {
+  pins = pins_of(world.pile, world.refused)
   pass.draw_quads(
-    gpu.Buffer.of(pins_of(world.pile)),
+    gpu.Buffer.of(pins.filter(pin => pin.is_marked)),
+    :alpha,
+    pin => pin.mark_quad(),
+    (pixel, pin) => pin.mark_at(pixel.position_2d(), paint.pixel),
+  )
+  pass.draw_quads(
+    gpu.Buffer.of(pins),
     :alpha,
     pin => pin.quad(),
     (pixel, pin) => pin.color_at(pixel.position_2d(), paint.pixel),

@@ -208,6 +208,14 @@ fn let_go() {
 
 fn report(refusal: Refusal?) {
   if refusal is some(reason) { explain(reason) }
+  if refusal == :pinned { time_marks() }
+}
+
+action time_marks() {
+  restart if running
+
+  await sleep(3s)
+  @world.clear_marks()
 }
 
 // An edit that's held is refused in every frame, but one toast at a time is enough.

@@ -1,5 +1,5 @@
 import test_tabs { css, wait }
-import ./viewer { Viewer }
+import ./viewer { Hue, Viewer }
 
 test "a heart's icon has a notch at the top" {
   expect Shape.heart.icon().starts_with("-5.2,-9.0 ")
@@ -29,7 +29,8 @@ test "a shape that a pin refuses changes nothing, and another is then reached" w
   viewer.tab.click("Heart")
   expect viewer.shows("Hexagon", 23_328) and viewer.is_told_of_pin()
   wait(2s)
-  expect viewer.shows("Hexagon", 23_328)
+  viewer.look()
+  expect viewer.shows("Hexagon", 23_328) and viewer.is_marked(17, 17, 19)
 
   viewer.tab.click("Trefoil")
   wait(2s)
@@ -72,4 +73,46 @@ test "a shape stops where it is if a pin that's set on the way refuses it" with 
 
   viewer.look()
   expect viewer.hue_at(0.5, 0.5, 12.0) == :dark and viewer.hue_at(2.8, 2.8, 12.0) == :gold
+}
+
+test "each refused shape marks just the pins that are in its way" with test_tabs {
+  set_time_limit(5m)
+  viewer = Viewer.fresh(12, pins: [(5, 5), (8, 8), (7, 4)])
+  for (shape, pearls) in [
+    ("Heart", [Hue.red, :white, :white]),
+    ("Star", [:white, :red, :white]),
+    ("Butterfly", [:red, :red, :white]),
+    ("Pinwheel", [:white, :white, :white]),
+  ] {
+    viewer.tab.click(shape)
+    viewer.look()
+    for k, (x, y, height) in [(5, 5, 7), (8, 8, 1), (7, 4, 6)] {
+      expect viewer.pearl_hue(x, y, height) == pearls[k]
+      expect viewer.is_marked(x, y, height) == (pearls[k] == :red)
+    }
+
+    wait(3900ms)
+    expect viewer.shows(if shape == "Pinwheel" { shape } else { "Hexagon" }, 864)
+  }
+}
+
+test "a mark shows in every look and set of colors, for three seconds from the last refusal"
+    with test_tabs {
+  set_time_limit(5m)
+  viewer = Viewer.fresh(12, pins: [(5, 5)])
+  viewer.tab.click("Heart")
+  wait(1s)
+  viewer.tab.click("Heart")
+  for k in 0..12 {
+    viewer.tab.press(if k % 4 == 0 { "l" } else { "c" })
+    viewer.look()
+    expect viewer.is_marked(5, 5, 7)
+  }
+
+  wait(1600ms)
+  viewer.look()
+  expect viewer.is_marked(5, 5, 7)
+  wait(150ms)
+  viewer.look()
+  expect not viewer.is_marked(5, 5, 7) and viewer.pearl_hue(5, 5, 7) == :white
 }

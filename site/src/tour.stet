@@ -27,7 +27,9 @@ fn Stop.is_open(self, pile: Pile) -> Bool { pile.can_reshape(@shape.outline(pile
 // This stop, or else the next whose shape the pins allow. No pin refuses the last, a hexagon.
 fn Stop.or_next_open(self, pile: Pile) -> Stop {
   claim result.is_open(pile)
-  claim every stop: Stop { if Int(self) <= Int(stop) < Int(result) { not stop.is_open(pile) } }
+  claim every stop: Stop {
+    if Int(self) <= Int(stop) < Int(result) { not stop.is_open(pile) }
+  }
 
   Stop.all.first_where(stop => Int(stop) >= Int(self) and stop.is_open(pile)) else :circle
 }

@@ -104,6 +104,21 @@ pub fn hue_of(color: TestColor) -> Hue {
 
 pub fn Viewer.hue_at(self, x: F64, y: F64, z: F64) -> Hue { hue_of(@color_at(x, y, z)) }
 
+// The hue of the pearl of a pin that stands on (x, y) at a height. A marked one is red.
+pub fn Viewer.pearl_hue(self, x: Int, y: Int, height: Int) -> Hue {
+  @hue_at(F64(x) + 0.5, F64(y) + 0.5, F64(height) + @pin_size())
+}
+
+// Whether that pin is scarlet, and has a scarlet ring.
+pub fn Viewer.is_marked(self, x: Int, y: Int, height: Int) -> Bool {
+  [1.0, 2.3, -1.3].all(up => {
+    color = @color_at(F64(x) + 0.5, F64(y) + 0.5, F64(height) + @pin_size() * up)
+    color.r > 245 and max(color.g, color.b) < 50
+  })
+}
+
+fn Viewer.pin_size(self) -> F64 { 0.5 + F64(@side) / 50.0 }
+
 // The hues just inside the hexagon's corners, clockwise from the top.
 pub fn Viewer.corners(self) -> List<Hue> {
   (side, near, far) = (F64(@side), 1.5, F64(@side) - 1.5)

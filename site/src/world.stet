@@ -30,6 +30,7 @@ pub table Refusal | message: Str {
   pinned          | "A pinned stack is in the way."
 }
 
+// `refused` is an outline that was lately asked for, and the pins in its way are marked.
 // `unseen_sweeps` counts the shuffling since the last glimpse.
 pub type World {
   pub readonly pace: Pace,
@@ -39,6 +40,7 @@ pub type World {
   pub readonly flights: List<Flight> = [],
   pub readonly time: F32 = 0,
   pub readonly moves: Int = 0,
+  pub readonly refused: Outline? = none,
   shaking_left: F32 = 0,
   owed_tries: F32 = 0,
   owed_steps: F32 = 0,
@@ -59,6 +61,7 @@ pub type World {
     if @is_shaking() { old @is_shaking() }
   }
   claim every method except [set_pace] { @pace == old @pace }
+  claim every method except [reshape, glide, refuse, clear_marks] { @refused == old @refused }
 
 pub fn World.new(outline: Outline, pace: Pace, seed: u32) -> World {
   claim result.pile.outline == outline and every stack: Stack { not result.pile.is_pinned(stack) }
@@ -190,6 +193,7 @@ pub fn World.reshape(edit self, goal: Outline, most_steps: Size) -> Refusal? {
   require goal.side == @pile.outline.side
   spec before = old @pile
   claim has_reshaped(before, @pile, goal, result)
+  claim @refused == if result is none { old @refused } else { some(goal) }
 
   // Unless it's refused, it takes every step that it may, and a side's worth is always enough.
   claim if result is none {
@@ -205,7 +209,7 @@ pub fn World.reshape(edit self, goal: Outline, most_steps: Size) -> Refusal? {
     invariant @pile.outline.steps_to(goal) == before.outline.steps_to(goal) - step
 
     if @pile.outline == goal { break }
-    if not @pile.reshape(@pile.outline.step_toward(goal)) { return :pinned }
+    if not @pile.reshape(@pile.outline.step_toward(goal)) { return @refuse(goal) }
     @jolt()
   }
 
@@ -218,14 +222,22 @@ pub fn World.glide(edit self, goal: Outline, seconds: F32) -> Refusal? {
   require goal.side == @pile.outline.side
   claim has_reshaped(old @pile, @pile, goal, result)
   claim (result is none) == (old @pile).pins_allow(goal)
+  claim @refused == if result is none { old @refused } else { some(goal) }
   claim if result is not none {
     identical(@pile, old @pile) and identical(@shaking_left, old @shaking_left)
   }
 
-  if not @pile.can_reshape(goal) { return :pinned }
+  if not @pile.can_reshape(goal) { return @refuse(goal) }
   @owed_steps += F32(goal.side) / 2 * seconds
   @reshape(goal, take_whole(edit @owed_steps))
 }
+
+fn World.refuse(edit self, goal: Outline) -> Refusal {
+  @refused = goal
+  :pinned
+}
+
+pub fn World.clear_marks(edit self) { @refused = none }
 
 // A frame is often too short for a whole try, step or cube, so the fraction is kept for the next.
 pub fn take_whole(edit owed: F32) -> Size {
