@@ -39,7 +39,7 @@ fn Viewer.drag_top_corner_to(self, x: F64, y: F64) {
 }
 
 fn Viewer.has_handle_at(self, x: F64, y: F64) -> Bool {
-  color = @color_at(x, y, 12.0)
+  color = @color_at(x, y, F64(@side))
   color.r > 200 and 150 < color.b < 185
 }
 
@@ -69,4 +69,41 @@ test "a handle stops at a pin, and the viewer is told why" with test_tabs {
 
   // The block of four by four lacked only the one cube at its corner.
   expect viewer.figure("cubes") == 865
+}
+
+// The top knob is at (bite, bite) on the ceiling, and a tile down the picture is a tile along each.
+fn Viewer.drag_down(self, from: F64, tiles: F64) {
+  @point_at(from, from, F64(@side))
+  @tab.pointer_down()
+  @point_at(from + tiles, from + tiles, F64(@side))
+  @tab.pointer_up()
+}
+
+test "the pin that stops a knob is in sight, and a click pulls it" with test_tabs {
+  set_time_limit(5m)
+  viewer = Viewer.fresh(36, pins: [(9, 9)])
+  viewer.drag_down(0.0, 12.0)
+  viewer.look()
+  expect viewer.figure("cubes") == 23_328 and viewer.is_marked(9, 9, 35)
+
+  // The pin is over the middle of the knob, so this looks at its rim.
+  expect viewer.has_handle_at(8.35, 9.65) and viewer.has_handle_at(9.65, 8.35)
+
+  viewer.point_at(9.5, 9.5, 36.0)
+  expect viewer.tab.count(css(".on-handle")) == 0
+  viewer.tab.click("Pour")
+  viewer.point_at(9.5, 9.5, 36.0)
+  expect viewer.tab.count(css(".on-handle")) == 1
+
+  viewer.tab.click("Pin")
+  viewer.hold_at(9.5, 9.5, 36.0, 0s)
+  expect not viewer.tab.screen().contains("Unpin")
+  viewer.drag_down(9.0, 3.0)
+  viewer.look()
+  expect viewer.figure("cubes") == 23_363 and viewer.has_handle_at(12.0, 12.0)
+}
+
+test "the Pin tool reaches a stack that's two and a half tiles from a knob" with test_tabs {
+  set_time_limit(5m)
+  expect Viewer.fresh(36, pins: [(2, 2)]).tab.is_visible("Unpin 1")
 }
