@@ -1,6 +1,9 @@
 import shading { vec2 }
 import test_tabs { css, wait }
+import ./dice { Dice }
+import ./handles { handle_of }
 import ./outline { Stack }
+import ./pins { pins_of }
 import ./viewer { Viewer }
 
 type Gesture = press(Tool, i8, i8) | move(i8, i8) | release | pause
@@ -24,6 +27,43 @@ test "whatever a hand does, a stack keeps its height for as long as it's pinned"
       stack = Stack { x: at / 4, y: at % 4 }
       if before.is_pinned(stack) { expect world.pile.height(stack) == before.height(stack) }
     }
+  }
+}
+
+// A place that's up to `reach` across and down from another.
+fn around(place: Vec2, reach: F32, edit dice: Dice) -> Vec2 {
+  place + vec2(dice.fraction() - 0.5, dice.fraction() - 0.5) * (2 * reach)
+}
+
+// Each stroke ends where the next begins, so a light that a stroke leaves behind is tried too.
+test "around any knob, a press means the pin or the knob that's seen there, and lit" (seed: u32) {
+  set_time_limit(3m)
+  var dice = Dice(seed), hand = Hand()
+  (side, corner) = (12 + 12 * dice.below(4), Corner.all[dice.below(6)])
+  outline = Outline.hexagon(side).with_bite(corner, dice.below(side / 2), dice.below(side / 2))
+  var world = World(outline, :still, seed)
+  knob = handle_of(outline, corner)
+  for _ in 0..4 { world.set_pin_near(around(knob, 2, edit dice), true) }
+
+  var place = knob
+  _ = hand.move_to(edit world, place)
+  for _ in 0..12 {
+    (tool, before) = (Tool.all[dice.below(3)], copy world.pile)
+    drawn = pins_of(before, none).last_where(pin => pin.color_at(place, 0.0001).a > 0.5)
+    reach = F32(side) / (if tool == :pin { 20 } else { 10 })
+    means_knob = (place - knob).length() < reach and not (tool == :pin and drawn is not none)
+    expect hand.corner(outline) == if means_knob { some(corner) } else { none }
+
+    _ = hand.press(edit world, place, tool)
+    expect (hand.grip is :dragging(_)) == means_knob
+    if tool == :pin and drawn is some(pin) {
+      expect pins_of(world.pile, none) == pins_of(before, none).filter(other => other != pin)
+    }
+
+    if means_knob { hand.release() }
+    place = around(knob, reach * 1.2, edit dice)
+    _ = hand.move_to(edit world, place)
+    hand.release()
   }
 }
 
