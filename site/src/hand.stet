@@ -3,7 +3,7 @@ import shading { Vec2, mix, saturate }
 import ./handles { corner_near, dragged }
 import ./outline { Corner, Outline, longest_side }
 import ./pile { Pile, has_only_pinned, keeps_pinned_heights, keeps_pins }
-import ./pins { pin_at }
+import ./pins { pin_at, pin_drawn_at }
 import ./pouring { Flow, has_only_flowed }
 import ./world { Refusal, World, take_whole }
 
@@ -31,17 +31,18 @@ spec fn Grip.allows(self, before: Pile, after: Pile) -> Bool {
 pub type Hand {
   place: Vec2? = none,
   grip: Grip = :open,
+  last_stitch: Vec2 = Vec2.zero(),
   held_seconds: F32 = 0,
   owed_cubes: F32 = 0,
 }
 
 pub fn Hand.new() -> Hand { Hand {} }
 
-// The corner that the hand holds, or would take hold of.
-pub fn Hand.corner(self, outline: Outline) -> Corner? {
+// The corner that the hand holds, or that a press with this tool would take hold of.
+pub fn Hand.corner(self, pile: Pile, tool: Tool) -> Corner? {
   match @grip {
     :dragging(corner) => corner
-    :open => corner_near(outline, try @place)
+    :open => corner_at(pile, try @place, tool)
     else => none
   }
 }
@@ -56,14 +57,30 @@ pub fn Hand.press(edit self, edit world: World, place: Vec2, tool: Tool) -> Refu
     :dragging(_) => identical(world.pile, old world.pile)
   }
 
-  self = Hand { place, grip: grip_at(world.pile, place, tool), owed_cubes: 1 }
+  // The Pin tool pulls any pin that's drawn under it, even over a knob.
+  claim if tool == :pin and pin_drawn_at(old world.pile, place) is some(stack) {
+    not world.pile.is_pinned(stack)
+  }
+
+  // A press takes the knob that was lit for it, and no other.
+  claim if old @grip is :open and identical(old @place, some(place)) {
+    @corner(world.pile, tool) == (old self).corner(old world.pile, tool)
+  }
+
+  self = Hand { place, grip: grip_at(world.pile, place, tool), last_stitch: place, owed_cubes: 1 }
   if @grip is :pinning(is_pinned) { world.set_pin_near(place, is_pinned) }
   @hold(edit world, 0)
 }
 
-// Any tool can drag a handle.
+// Any tool can drag a handle, but Pin has to be able to get at the stacks and pins beside one.
+fn corner_at(pile: Pile, place: Vec2, tool: Tool) -> Corner? {
+  reach = F32(pile.outline.side) / (if tool == :pin { 20 } else { 10 })
+  corner = try corner_near(pile.outline, place, reach)
+  if tool == :pin and pin_drawn_at(pile, place) is not none { none } else { corner }
+}
+
 fn grip_at(pile: Pile, place: Vec2, tool: Tool) -> Grip {
-  if corner_near(pile.outline, place) is some(corner) { return :dragging(corner) }
+  if corner_at(pile, place, tool) is some(corner) { return :dragging(corner) }
   match tool {
     :pour => :flowing(:pour)
     :scoop => :flowing(:scoop)
@@ -82,20 +99,20 @@ pub fn Hand.move_to(edit self, edit world: World, place: Vec2) -> Refusal? {
       and (result is none) == (world.pile.outline == goal)
   }
 
-  if @grip is :pinning(is_pinned) { @stitch(edit world, place, is_pinned) } else { @place = place }
+  @place = place
+  if @grip is :pinning(is_pinned) { @stitch(edit world, place, is_pinned) }
   :dragging(corner) = @grip else return none
   world.reshape(dragged(world.pile.outline, corner, place), longest_side)
 }
 
-// The hand follows the pointer a tile at a time, so a quick stroke leaves no gaps, and a shaky
+// The stitches follow the pointer a tile at a time, so a quick stroke leaves no gaps, and a shaky
 // click sets just one pin.
 fn Hand.stitch(edit self, edit world: World, goal: Vec2, is_pinned: Bool) {
   claim @grip == old @grip and has_only_pinned(old world.pile, world.pile, is_pinned)
 
-  while @place is some(place) and (goal - place).length() >= 1 {
-    next = place + (goal - place).normalize_or_zero()
-    world.set_pin_near(next, is_pinned)
-    @place = next
+  while (goal - @last_stitch).length() >= 1 {
+    @last_stitch += (goal - @last_stitch).normalize_or_zero()
+    world.set_pin_near(@last_stitch, is_pinned)
   }
 }
 

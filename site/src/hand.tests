@@ -49,10 +49,10 @@ test "around any knob, a press means the pin or the knob that's seen there, and 
   _ = hand.move_to(edit world, place)
   for _ in 0..12 {
     (tool, before) = (Tool.all[dice.below(3)], copy world.pile)
-    drawn = pins_of(before, none).last_where(pin => pin.color_at(place, 0.0001).a > 0.5)
+    drawn = pins_of(before, none).last_where(pin => pin.color_at(place, 0.0001).a >= 0.5)
     reach = F32(side) / (if tool == :pin { 20 } else { 10 })
     means_knob = (place - knob).length() < reach and not (tool == :pin and drawn is not none)
-    expect hand.corner(outline) == if means_knob { some(corner) } else { none }
+    expect hand.corner(before, tool) == if means_knob { some(corner) } else { none }
 
     _ = hand.press(edit world, place, tool)
     expect (hand.grip is :dragging(_)) == means_knob

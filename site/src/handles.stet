@@ -16,8 +16,8 @@ pub fn handle_of(outline: Outline, corner: Corner) -> Vec2 {
 }
 
 // The nearest handle that's within reach. Where two bites meet, both of theirs may be.
-pub fn corner_near(outline: Outline, place: Vec2) -> Corner? {
-  var found: Corner? = none, least = F32(outline.side) * 0.1
+pub fn corner_near(outline: Outline, place: Vec2, reach: F32) -> Corner? {
+  var found: Corner? = none, least = reach
   for corner in Corner.all {
     distance = (handle_of(outline, corner) - place).length()
     if distance < least { (found, least) = (corner, distance) }

@@ -7,13 +7,13 @@ test "dragging a corner to where a handle would be gives that handle's bite" {
   bitten = hexagon.with_bite(corner, each(0, 2, 6), each(0, 5))
   place = handle_of(bitten, corner)
   expect dragged(hexagon, corner, place) == bitten
-  expect corner_near(bitten, place) == corner
+  expect corner_near(bitten, place, 1.2) == corner
 }
 
 test "where two bites meet, each handle can still be picked up" {
   outline = Outline.hexagon(12).with_bite(:top, 1, 6).with_bite(:upper_right, 6, 1)
-  expect corner_near(outline, handle_of(outline, :top)) == :top
-  expect corner_near(outline, handle_of(outline, :upper_right)) == :upper_right
+  expect corner_near(outline, handle_of(outline, :top), 1.2) == :top
+  expect corner_near(outline, handle_of(outline, :upper_right), 1.2) == :upper_right
 }
 
 // Two handles may be in the very same place, and then either will do.
@@ -25,7 +25,8 @@ test "a press on any handle picks up that one, whatever the bite beside it" {
       .with_bite(corner, reaches[k % 5], reaches[k / 5 % 5])
       .with_bite(corner.next(), reaches[k / 25 % 5], reaches[k / 125])
     for handle in handles_of(outline, none) {
-      picked = corner_near(outline, handle.center) else panic("no handle was picked up")
+      picked =
+        corner_near(outline, handle.center, F32(side) / 10) else panic("no handle was picked up")
       expect (handle_of(outline, picked) - handle.center).length() < 0.001
     }
   }
@@ -87,7 +88,7 @@ test "the pin that stops a knob is in sight, and a click pulls it" with test_tab
   expect viewer.figure("cubes") == 23_328 and viewer.is_marked(9, 9, 35)
 
   // The pin is over the middle of the knob, so this looks at its rim.
-  expect viewer.has_handle_at(8.35, 9.65) and viewer.has_handle_at(9.65, 8.35)
+  expect viewer.has_handle_at(8.5, 9.5) and viewer.has_handle_at(9.5, 8.5)
 
   viewer.point_at(9.5, 9.5, 36.0)
   expect viewer.tab.count(css(".on-handle")) == 0

@@ -44,11 +44,15 @@ pub fn stack_near(pile: Pile, place: Vec2) -> Stack? {
 // How far a point is outside a top, given its offset from the middle. It's negative inside.
 fn outside_top(offset: Vec2) -> F32 { lattice_point(offset).max_abs_component() - 0.5 }
 
-// The pin that a click means: the uppermost that's drawn there, or else one that a click there
-// would have set.
+// The uppermost pin that's drawn at a place.
+pub fn pin_drawn_at(pile: Pile, place: Vec2) -> Stack? {
+  pinned_in_view(pile).last_where(stack => pin_on(pile, stack).distance_to(place) <= 0)
+}
+
+// The pin that a click means: the one that's drawn there, or else one that a click there would
+// have set.
 pub fn pin_at(pile: Pile, place: Vec2) -> Stack? {
-  drawn = pinned_in_view(pile).last_where(stack => pin_on(pile, stack).distance_to(place) <= 0)
-  if drawn is not none { return drawn }
+  if pin_drawn_at(pile, place) is some(drawn) { return drawn }
 
   stack = try stack_near(pile, place)
   if pile.is_pinned(stack) { stack } else { none }

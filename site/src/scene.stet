@@ -104,8 +104,15 @@ fn tiles_at(spots: Grid<Spot>, paint: Paint, place: Vec2, frozen: F32) -> Rgb {
   sum / 3
 }
 
+// The pins go over the knobs and the marks, so that neither hides one.
 fn draw_pieces(edit pass: RenderPass, world: World, paint: Paint, lit_corner: Corner?) {
   pins = pins_of(world.pile, world.refused)
+  pass.draw_quads(
+    gpu.Buffer.of(handles_of(world.pile.outline, lit_corner)),
+    :alpha,
+    handle => handle.quad(),
+    (pixel, handle) => handle.color_at(pixel.position_2d(), paint.pixel),
+  )
   pass.draw_quads(
     gpu.Buffer.of(pins.filter(pin => pin.is_marked)),
     :alpha,
@@ -117,12 +124,6 @@ fn draw_pieces(edit pass: RenderPass, world: World, paint: Paint, lit_corner: Co
     :alpha,
     pin => pin.quad(),
     (pixel, pin) => pin.color_at(pixel.position_2d(), paint.pixel),
-  )
-  pass.draw_quads(
-    gpu.Buffer.of(handles_of(world.pile.outline, lit_corner)),
-    :alpha,
-    handle => handle.quad(),
-    (pixel, handle) => handle.color_at(pixel.position_2d(), paint.pixel),
   )
   pass.draw_quads(
     gpu.Buffer.of(world.flights),

@@ -45,7 +45,7 @@ pub var starts = 0
 pub live side = @world.pile.outline.side
 pub live shape = if @goal is not none { @goal } else { @current_shape }
 live current_shape = Shape.all.first_where(one => one.outline(@side) == @world.pile.outline)
-pub live lit_corner = @hand.corner(@world.pile.outline)
+pub live lit_corner = @hand.corner(@world.pile, @tool)
 pub live is_held_by_keys = @holder == :keys
 pub live pin_count = @world.pile.pin_count()
 
