@@ -1,4 +1,5 @@
 import test_tabs { css, open_tab }
+import ./viewer { Viewer }
 
 test "the ring is drawn where the keys point, stays in sight, and goes at a press of the mouse"
     with test_tabs {
@@ -31,4 +32,20 @@ test "what the keys hold is let go by starting over or by the mouse, but not by 
   tab.click(each("Start over with a side of 12", css("canvas")))
   tab.press("shift+left")
   expect tab.count(css(".cursor")) == 1 and tab.count(css(".cursor.held")) == 0
+}
+
+// The pearl of the pin at (1, 1) covers the top of (0, 0), so the cursor has to get above that.
+test "the keys can pull the pin at the very back, from behind another" with test_tabs {
+  set_time_limit(5m)
+  viewer = Viewer.fresh(36)
+  viewer.point_at(2.6, 2.6, 36.0)
+  viewer.tab.pointer_down()
+  viewer.point_at(0.4, 0.4, 36.0)
+  viewer.tab.pointer_up()
+  expect viewer.tab.is_visible("Unpin 3")
+
+  for _ in 0..73 { viewer.tab.press("shift+up") }
+  viewer.tab.press("x")
+  viewer.look()
+  expect viewer.pearl_hue(0, 0, 36) != :white and viewer.pearl_hue(1, 1, 36) == :white
 }
