@@ -1,4 +1,7 @@
 import test_tabs { css, open_tab }
+import ./outline { Outline, Stack }
+import ./pile { Pile }
+import ./pins { pin_drawn_at }
 import ./viewer { Viewer }
 
 test "the ring is drawn where the keys point, stays in sight, and goes at a press of the mouse"
@@ -48,4 +51,22 @@ test "the keys can pull the pin at the very back, from behind another" with test
   viewer.tab.press("x")
   viewer.look()
   expect viewer.pearl_hue(0, 0, 36) != :white and viewer.pearl_hue(1, 1, 36) == :white
+}
+
+// With every stack pinned, each pin is as hidden as it can be. This tries those round the edge of
+// the floor, which are the farthest from the middle, and those down its diagonal.
+test "the cursor can get to a part of any pin that no other covers, and stays in sight" {
+  set_time_limit(3m)
+  side = each(12, 24, 36, 48)
+  var pile = Pile.sloped(Outline.hexagon(side))
+  stacks = List.filled_by(side * side, at => Stack { x: at / side, y: at % side })
+  for stack in stacks { pile.set_pin(stack, true) }
+  for stack in stacks {
+    (x, y) = (stack.x, stack.y)
+    if min(x, y) > 0 and max(x, y) < side - 1 and x != y { continue }
+    on_top = Cursor().moved(x - y, x + y + 1 - 2 * pile.height(stack), side)
+    places = [-3, -2, -1, 0].map(down => on_top.moved(0, down, side).place())
+    expect places.any(place => pin_drawn_at(pile, place) == stack)
+    expect places.all(place => place.y.abs() / F32(side) + 0.04 < view_size.y / 2)
+  }
 }
