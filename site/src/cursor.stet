@@ -4,7 +4,7 @@ import shading { Vec2, vec2 }
 import ./outline { Side, longest_side }
 import ./plane { row_gap, view_size }
 
-pub type Steps = Int where -2 * longest_side <= it <= 2 * longest_side
+pub type Steps = Int where -3 * longest_side <= it <= 3 * longest_side
 
 pub type Cursor { across: Steps = 0, down: Steps = 0 }
 
@@ -12,11 +12,12 @@ pub fn Cursor.new() -> Cursor { Cursor {} }
 
 pub fn Cursor.place(self) -> Vec2 { vec2(F32(@across) * row_gap, F32(@down) / 2) }
 
-// It stays in the box around the hexagon, and so in sight.
+// It stays in the box around the hexagon, and so in sight. On a large pavement it goes a little
+// higher, to the pearl of the pin at the very back.
 pub fn Cursor.moved(self, across: Steps, down: Steps, side: Side) -> Cursor {
   Cursor {
     across: (@across + across).clamp(-side, side),
-    down: (@down + down).clamp(-2 * side, 2 * side),
+    down: (@down + down).clamp(-2 * side - side / 24, 2 * side),
   }
 }
 
