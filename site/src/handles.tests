@@ -108,3 +108,34 @@ test "the Pin tool reaches a stack that's two and a half tiles from a knob" with
   set_time_limit(5m)
   expect Viewer.fresh(36, pins: [(2, 2)]).tab.is_visible("Unpin 1")
 }
+
+test "a slip near a knob changes nothing, and a drag from there moves it just as far"
+    with test_tabs {
+  set_time_limit(5m)
+  viewer = Viewer.fresh(36, pins: [(2, 2)])
+  viewer.tab.click("Unpin 1")
+  viewer.tab.click("Star")
+  wait(1s)
+  viewer.tab.click("Pour")
+  (across, down) = viewer.pixel_of(15.0, 15.0, 36.0)
+  viewer.tab.point_at(css("canvas"), across, down)
+  viewer.tab.pointer_down()
+  viewer.tab.point_at(css("canvas"), across, down + 1.0)
+  viewer.tab.pointer_up()
+  expect viewer.shows("Star", 23_328)
+
+  viewer.drag_down(15.0, 1.0)
+  viewer.look()
+  expect viewer.figure("cubes") == 23_377 and viewer.has_handle_at(13.0, 13.0)
+}
+
+test "the keys too move a knob only as far as the cursor has gone" with test_tabs {
+  set_time_limit(5m)
+  viewer = Viewer.fresh(36)
+  viewer.tab.click("Star")
+  wait(1s)
+  viewer.tab.click("Pour")
+  for _ in 0..42 { viewer.tab.press("shift+up") }
+  for key in ["g", "shift+down", "shift+down", "g"] { viewer.tab.press(key) }
+  expect viewer.figure("cubes") == 23_377
+}
