@@ -1,9 +1,12 @@
-import shading { vec2 }
+import math { tau }
+import shading { direction, vec2 }
 import test_tabs { css, wait }
+import ./cursor { Cursor }
 import ./dice { Dice }
 import ./handles { handle_of }
 import ./outline { Stack }
 import ./pins { pins_of }
+import ./plane { row_gap }
 import ./viewer { Viewer }
 
 type Gesture = press(Tool, i8, i8) | move(i8, i8) | release | pause
@@ -64,6 +67,46 @@ test "around any knob, a press means the pin or the knob that's seen there, and 
     place = around(knob, reach * 1.2, edit dice)
     _ = hand.move_to(edit world, place)
     hand.release()
+  }
+}
+
+// The pointer goes from one place for the knob to another, and misses each by a slip. The first
+// move is only a slip.
+test "a knob moves as far as the pointer has, wherever it was taken hold of" (seed: u32) {
+  set_time_limit(3m)
+  var dice = Dice(seed), hand = Hand()
+  (side, corner) = (12 + 12 * dice.below(4), Corner.all[dice.below(6)])
+  outline = Outline.hexagon(side).with_bite(corner, dice.below(side / 2), dice.below(side / 2))
+  var world = World(outline, :still, seed), goal = outline
+  pressed = around(handle_of(outline, corner), F32(side) * 0.07, edit dice)
+  _ = hand.press(edit world, pressed, :pour)
+  for k in 0..4 {
+    moved = handle_of(goal, corner) - handle_of(outline, corner)
+    _ = hand.move_to(edit world, pressed + moved + direction(dice.fraction() * tau) / 3)
+    expect world.pile.outline == goal
+    if k == 0 { expect world.pile == Pile.sloped(outline) }
+    goal = outline.with_bite(corner, dice.below(side / 2 + 1), dice.below(side / 2 + 1))
+  }
+}
+
+// One step of the cursor is halfway between two places for a knob, and either is half a tile off.
+test "a step of the cursor takes a knob to a nearest place, wherever it was taken hold of" {
+  (corner, (across, down)) = (Corner.all[each(0..6)], each((1, 0), (-1, 0), (0, 1), (0, -1)))
+  outline = Outline.hexagon(36).with_bite(corner, 3, 3)
+  (start, knob) = (World(outline, :still, 1), handle_of(outline, corner))
+  on_knob = Cursor().moved(
+    (knob.x / row_gap).round().to_int_clamped(-36, 36),
+    (knob.y * 2).round().to_int_clamped(-72, 72),
+    36,
+  )
+  for aside in -3..=3 {
+    var world = copy start, hand = Hand()
+    pressed = on_knob.moved(aside, 0, 36)
+    _ = hand.press(edit world, pressed.place(), :pour)
+    moved = pressed.moved(across, down, 36).place()
+    _ = hand.move_to(edit world, moved)
+    expect (handle_of(world.pile.outline, corner) - knob - (moved - pressed.place())).length()
+      < 0.51
   }
 }
 
