@@ -1,6 +1,6 @@
 // What the viewer's pointer does to the world.
 import shading { Vec2, mix, saturate }
-import ./handles { corner_near, dragged }
+import ./handles { corner_near, dragged, handle_of }
 import ./outline { Corner, Outline, longest_side }
 import ./pile { Pile, has_only_pinned, keeps_pinned_heights, keeps_pins }
 import ./pins { pin_at, pin_drawn_at }
@@ -27,10 +27,12 @@ spec fn Grip.allows(self, before: Pile, after: Pile) -> Bool {
   }
 }
 
-// `place` is none while the pointer is elsewhere.
+// `place` is none while the pointer is elsewhere. `to_knob` is the way from the pointer to the knob
+// that it holds, as that was at the press.
 pub type Hand {
   place: Vec2? = none,
   grip: Grip = :open,
+  to_knob: Vec2 = Vec2.zero(),
   last_stitch: Vec2 = Vec2.zero(),
   held_seconds: F32 = 0,
   owed_cubes: F32 = 0,
@@ -54,7 +56,8 @@ pub fn Hand.press(edit self, edit world: World, place: Vec2, tool: Tool) -> Refu
     :open => false
     :flowing(flow) => tool == if flow == :pour { :pour } else { :scoop }
     :pinning(_) => tool == :pin
-    :dragging(_) => identical(world.pile, old world.pile)
+    :dragging(corner) => identical(world.pile, old world.pile)
+      and identical(@to_knob, handle_of(world.pile.outline, corner) - place)
   }
 
   // The Pin tool pulls any pin that's drawn under it, even over a knob.
@@ -69,6 +72,7 @@ pub fn Hand.press(edit self, edit world: World, place: Vec2, tool: Tool) -> Refu
 
   self = Hand { place, grip: grip_at(world.pile, place, tool), last_stitch: place, owed_cubes: 1 }
   if @grip is :pinning(is_pinned) { world.set_pin_near(place, is_pinned) }
+  if @grip is :dragging(corner) { @to_knob = handle_of(world.pile.outline, corner) - place }
   @hold(edit world, 0)
 }
 
@@ -92,9 +96,10 @@ pub fn Hand.move_to(edit self, edit world: World, place: Vec2) -> Refusal? {
   claim @grip == old @grip and @grip.allows(old world.pile, world.pile)
   claim if @grip is :flowing(_) { identical(world.pile, old world.pile) }
 
-  // A knob goes all the way to the pointer, unless the outline there would change a pinned stack.
+  // A knob goes as far as the pointer has, unless the outline there would change a pinned stack.
+  claim identical(@to_knob, old @to_knob)
   claim if @grip is :dragging(corner) {
-    goal = dragged(old world.pile.outline, corner, place)
+    goal = dragged(old world.pile.outline, corner, place + @to_knob)
     (result is none) == (old world.pile).pins_allow(goal)
       and (result is none) == (world.pile.outline == goal)
   }
@@ -102,7 +107,7 @@ pub fn Hand.move_to(edit self, edit world: World, place: Vec2) -> Refusal? {
   @place = place
   if @grip is :pinning(is_pinned) { @stitch(edit world, place, is_pinned) }
   :dragging(corner) = @grip else return none
-  world.reshape(dragged(world.pile.outline, corner, place), longest_side)
+  world.reshape(dragged(world.pile.outline, corner, place + @to_knob), longest_side)
 }
 
 // The stitches follow the pointer a tile at a time, so a quick stroke leaves no gaps, and a shaky

@@ -92,7 +92,7 @@ test "a knob moves as far as the pointer has, wherever it was taken hold of" (se
 // One step of the cursor is halfway between two places for a knob, and either is half a tile off.
 test "a step of the cursor takes a knob to a nearest place, wherever it was taken hold of" {
   (corner, (across, down)) = (Corner.all[each(0..6)], each((1, 0), (-1, 0), (0, 1), (0, -1)))
-  outline = Outline.hexagon(36).with_bite(corner, 3, 3)
+  outline = Outline.hexagon(36).with_bite(corner, each(1, 9, 17), each(3, 14))
   (start, knob) = (World(outline, :still, 1), handle_of(outline, corner))
   on_knob = Cursor().moved(
     (knob.x / row_gap).round().to_int_clamped(-36, 36),

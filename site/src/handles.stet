@@ -5,6 +5,8 @@ import ./backdrop { brass, night }
 import ./outline { Corner, Outline }
 import ./plane { rows_from_sides }
 
+const nudge: F32 = 0.001
+
 // The way to a corner from the middle of the hexagon.
 pub fn toward(corner: Corner) -> Vec2 { direction((F32(Int(corner)) - 1.5) * tau / 6) }
 
@@ -26,11 +28,12 @@ pub fn corner_near(outline: Outline, place: Vec2, reach: F32) -> Corner? {
   found
 }
 
-// The outline whose handle for this corner is nearest to a place.
+// The outline whose handle for this corner is nearest to a place. The cursor often stops just
+// halfway between two bites, and the nudge keeps a rounding error from choosing between them.
 pub fn dragged(outline: Outline, corner: Corner, place: Vec2) -> Outline {
   rows = rows_from_sides(F32(outline.side), place)
-  (before, after) = (rows[Int(corner)].round(), rows[Int(corner.previous())].round())
-  outline.with_bite(corner, before.to_int_clamped(), after.to_int_clamped())
+  (before, after) = (rows[Int(corner)] + nudge, rows[Int(corner.previous())] + nudge)
+  outline.with_bite(corner, before.round().to_int_clamped(), after.round().to_int_clamped())
 }
 
 pub data Handle { center: Vec2, radius: F32 }
