@@ -63,6 +63,17 @@ test "the key for the next outline goes round all those that the pins allow" {
   expect shapes_reached_past_pin(x, y, z) == allowed
 }
 
+// Between them, these pins refuse every shape but the hexagon.
+test "when the pins refuse every other outline, the key says why and changes nothing" {
+  set_time_limit(5m)
+  viewer = Viewer.fresh(12, pins: [(5, 5), (8, 8), (2, 5)])
+  viewer.tab.press("o")
+  wait(1s)
+  viewer.look()
+  expect viewer.shows("Hexagon", 864) and viewer.is_told_of_pin()
+  expect viewer.is_marked(5, 5, 7) and viewer.pearl_hue(8, 8, 1) == :white
+}
+
 test "a stack can be pinned and unpinned by the keyboard alone" {
   tab = open_tab("/")
   for key in ["h", "h", "x"] { tab.press(key) }
