@@ -58,6 +58,34 @@ test "no tool or key keeps a chosen shape from being reached, but taking hold of
   expect tab.attribute(role(:button, "Hexagon"), "aria-pressed") == "false"
 }
 
+test "starting over gives up a shape that's on its way" {
+  set_time_limit(5m)
+  viewer = Viewer.fresh(12)
+  viewer.tab.click("Heart")
+  wait(300ms)
+  viewer.tab.click("Start over with a side of 12")
+  wait(2s)
+  expect viewer.shows("Hexagon", 864)
+}
+
+// The trefoil's bites are one tile deep by then, and this watches the next tile at the bottom.
+test "the tour gives up a shape that's on its way" {
+  set_time_limit(5m)
+  viewer = Viewer.fresh(12)
+  viewer.tab.click("Boundary")
+  viewer.tab.click("Trefoil")
+  wait(200ms)
+  viewer.tab.click("Tour")
+  expect viewer.tab.attribute("Trefoil", "aria-pressed") == "false"
+  for _ in 0..5 {
+    viewer.look()
+    expect viewer.hue_at(10.9, 10.35, 0.0) != :dark
+  }
+
+  wait(9500ms)
+  expect viewer.shows("Heart", 933)
+}
+
 // The stack at (3, 4) starts ten cubes high. A heart's bite would fill it, and the others'
 // wouldn't.
 test "a pin outlasts the buttons, the keys and the tour, and refuses only a shape that reaches it" {
