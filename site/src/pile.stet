@@ -1,6 +1,6 @@
 // The stacks of cubes, and every way in which they can change. Other modules can't write a Pile's
 // fields, so the rules here hold whatever they do.
-import ./outline { Height, Outline, Stack, longest_side }
+import ./outline { Height, Outline, Place, Stack, longest_side }
 
 const stack_count = longest_side * longest_side
 
@@ -43,6 +43,88 @@ pub fn Pile.sloped(outline: Outline) -> Pile {
   })
 
   Pile { outline, cubes: heights.sum(), heights, pins: List.filled(stack_count, false) }
+}
+
+// The stacks that share an x, as someone says they are. They may break any rule.
+pub data Row { heights: List<Int>, pins: List<Bool> }
+
+pub spec fn Row.is_of(self, pile: Pile, x: Place) -> Bool {
+  @heights.size == pile.outline.side and @pins.size == pile.outline.side and every y: Place {
+    if y < pile.outline.side {
+      @heights[y] == pile.height(Stack { x, y }) and @pins[y] == pile.is_pinned(Stack { x, y })
+    }
+  }
+}
+
+pub spec fn Pile.has_rows(self, rows: [Row]) -> Bool {
+  rows.size == @outline.side and every x: Place {
+    if x < rows.size { rows[x].is_of(self, x) }
+  }
+}
+
+// The pile that has just these rows. It's none exactly if no pile does, and nothing is made to fit.
+pub fn Pile.of(outline: Outline, rows: [Row]) -> Pile? {
+  claim if result is some(pile) {
+    pile.outline == outline
+      and pile.has_rows(rows)
+      and every stack: Stack { outline.has(stack) or not pile.is_pinned(stack) }
+  }
+
+  claim every pile: Pile {
+    if pile.outline == outline and pile.has_rows(rows) { result is not none }
+  }
+
+  side = outline.side
+  if rows.size != side or rows.any(row => row.heights.size != side or row.pins.size != side) {
+    return none
+  }
+
+  heights = List<Height>.filled_by(stack_count, at => {
+    stack = stack_at(at)
+    if outline.has(stack) { outline.fit(stack, rows[stack.x].heights[stack.y]) } else { 0 }
+  })
+
+  for at in 0..stack_count {
+    stack = stack_at(at)
+    if outline.has(stack) and heights[at] != rows[stack.x].heights[stack.y] { return none }
+    if not is_supported(heights, stack) { return none }
+  }
+
+  prove every back: Stack, front: Stack {
+    if back.x <= front.x and back.y <= front.y { heights[slot(back)] >= heights[slot(front)] }
+  } by {
+    supported_stacks_descend(heights, back, front)
+  }
+
+  pins = List.filled_by(stack_count, at => {
+    stack = stack_at(at)
+    outline.has(stack) and rows[stack.x].pins[stack.y]
+  })
+
+  Pile { outline, cubes: heights.sum(), heights, pins }
+}
+
+// Whether a stack is no taller than the two that are just behind it.
+fn is_supported(heights: [Height], stack: Stack) -> Bool {
+  require heights.size == stack_count
+
+  (x, y, height) = (stack.x, stack.y, heights[slot(stack)])
+  (x == 0 or heights[slot(Stack { x: x - 1, y })] >= height)
+    and (y == 0 or heights[slot(Stack { x, y: y - 1 })] >= height)
+}
+
+proof fn supported_stacks_descend(heights: [Height], back: Stack, front: Stack) {
+  require heights.size == stack_count and every stack: Stack { is_supported(heights, stack) }
+  claim if back.x <= front.x and back.y <= front.y { heights[slot(back)] >= heights[slot(front)] }
+  decreases front.x + front.y
+
+  prove is_supported(heights, front)
+
+  if back.x < front.x {
+    supported_stacks_descend(heights, back, Stack { x: front.x - 1, y: front.y })
+  } else if back.y < front.y {
+    supported_stacks_descend(heights, back, Stack { x: front.x, y: front.y - 1 })
+  }
 }
 
 fn stack_at(at: Slot) -> Stack { Stack { x: at / longest_side, y: at % longest_side } }

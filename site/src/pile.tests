@@ -1,3 +1,5 @@
+import ./outline { Corner }
+
 // The heights of a small room, a row for each x.
 pub fn rows(pile: Pile) -> List<Text> {
   side = pile.outline.side
@@ -79,4 +81,39 @@ test "a pin refuses the bite that would change its stack, and no other" {
   expect pile == before
   expect pile.reshape(pile.outline.with_bite(:bottom, 2, 2))
   expect pile.cubes == 31
+}
+
+fn unpinned(heights: [List<Int>]) -> List<Row> {
+  heights.map(row => Row { heights: row, pins: List.filled(row.size, false) })
+}
+
+test "a pile is made from its rows, and its pins hold" {
+  given = [
+    Row { heights: [2, 1], pins: [false, true] },
+    Row { heights: [2, 0], pins: [false, false] },
+  ]
+  var pile = Pile.of(Outline.hexagon(2), given) else panic("these are stairs")
+  expect rows(pile) == ["2 1", "2 0"] and pile.cubes == 5 and pile.pin_count() == 1
+  expect not pile.remove(Stack { x: 0, y: 1 }) and pile.remove(Stack { x: 1, y: 0 })
+}
+
+test "rows that break the stairs, leave the room or don't cover the floor make no pile" {
+  cases: List<List<List<Int>>> = [
+    [[1, 0], [2, 0]],
+    [[1, 2], [0, 0]],
+    [[3, 0], [0, 0]],
+    [[1, 0], [0, -1]],
+    [[1, 0], [0]],
+    [[1, 0]],
+    [[1, 0], [0, 0], [0, 0]],
+  ]
+  for heights in cases {
+    expect Pile.of(Outline.hexagon(2), unpinned(heights)) is none
+  }
+}
+
+test "rows that a bite would change make no pile" {
+  level = unpinned([[1, 1], [1, 1]])
+  expect Pile.of(Outline.hexagon(2), level) is not none
+  expect Pile.of(Outline.hexagon(2).with_bite(each(Corner.top, :bottom), 1, 1), level) is none
 }
