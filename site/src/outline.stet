@@ -31,6 +31,17 @@ fn Bite.fits(self, side: Side) -> Bool { @before <= side / 2 and @after <= side 
 
 pub fn Outline.hexagon(side: Side) -> Outline { Outline { side, bites: [Bite {}; 6] } }
 
+// This is none if a bite doesn't fit.
+pub fn Outline.of(side: Side, bites: [Bite; 6]) -> Outline? {
+  claim every outline: Outline {
+    (result == outline)
+      == (outline.side == side
+        and every corner: Corner { outline.bite(corner) == bites[Int(corner)] })
+  }
+
+  if bites.all(bite => bite.fits(side)) { Outline { side, bites } } else { none }
+}
+
 pub fn Outline.bite(self, corner: Corner) -> Bite { @bites[Int(corner)] }
 
 // The same outline, with the nearest bite to this one that fits.

@@ -62,17 +62,20 @@ pub spec fn Pile.has_rows(self, rows: [Row]) -> Bool {
   }
 }
 
+pub spec fn Pile.has_pins_only_in_room(self) -> Bool {
+  every stack: Stack {
+    if @is_pinned(stack) { @outline.has(stack) }
+  }
+}
+
 // The pile that has just these rows. It's none exactly if no pile does, and nothing is made to fit.
 pub fn Pile.of(outline: Outline, rows: [Row]) -> Pile? {
-  claim if result is some(pile) {
-    pile.outline == outline
-      and pile.has_rows(rows)
-      and every stack: Stack { outline.has(stack) or not pile.is_pinned(stack) }
+  claim every pile: Pile {
+    (result == pile)
+      == (pile.outline == outline and pile.has_rows(rows) and pile.has_pins_only_in_room())
   }
 
-  claim every pile: Pile {
-    if pile.outline == outline and pile.has_rows(rows) { result is not none }
-  }
+  claim if result is some(pile) { pile.has_pins_only_in_room() }
 
   side = outline.side
   if rows.size != side or rows.any(row => row.heights.size != side or row.pins.size != side) {
@@ -101,7 +104,31 @@ pub fn Pile.of(outline: Outline, rows: [Row]) -> Pile? {
     outline.has(stack) and rows[stack.x].pins[stack.y]
   })
 
-  Pile { outline, cubes: heights.sum(), heights, pins }
+  made = Pile { outline, cubes: heights.sum(), heights, pins }
+  prove every pile: Pile {
+    if pile.outline == outline and pile.has_rows(rows) and pile.has_pins_only_in_room() {
+      made == pile
+    }
+  } by {
+    stacks_decide_a_pile(made, pile)
+  }
+
+  made
+}
+
+proof fn stacks_decide_a_pile(a: Pile, b: Pile) {
+  claim if a.outline == b.outline and every stack: Stack {
+    a.height(stack) == b.height(stack) and a.is_pinned(stack) == b.is_pinned(stack)
+  } {
+    a == b
+  }
+
+  prove every at: Slot {
+    a.heights[at] == a.height(stack_at(at))
+      and b.heights[at] == b.height(stack_at(at))
+      and a.pins[at] == a.is_pinned(stack_at(at))
+      and b.pins[at] == b.is_pinned(stack_at(at))
+  }
 }
 
 // Whether a stack is no taller than the two that are just behind it.
