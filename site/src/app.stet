@@ -9,14 +9,18 @@ import widgets/tooltips
 import ./commands { Help, hear }
 import ./cursor { CursorRing }
 import ./hand { Hand }
+import ./links { BrowserCopier, Copier, LinkToCopy }
 import ./panel { Panel }
 import ./scene { Scene }
 import ./session
 import ./world { World }
 
+with Copier = BrowserCopier {}
+
 // Every change to a World keeps its pinned stacks, and the page doesn't go round that: only
-// starting over makes a new world, and only the hand and the Unpin button set or pull a pin.
+// starting over and opening a pattern make a new world, and only the hand and the Unpin button set or pull a pin.
 claim never uses World.new except [session.first_world, session.start_over]
+claim never uses World.of except [World.new, session.open]
 claim never uses World.unpin_all except [session.unpin_all]
 
 claim never uses World.set_pin_near except [
@@ -82,6 +86,7 @@ view Page() {
       if session.tour is some(tour) { <p class="caption" role="status">{tour.caption()}</p> }
     </div>
     <Help/>
+    <LinkToCopy/>
     <toasts.ToastList/>
     <tooltips.Tooltips/>
   </main>

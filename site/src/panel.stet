@@ -2,6 +2,7 @@
 import icons { Icon }
 import ./commands { open_help }
 import ./hand { Tool }
+import ./links
 import ./pace { Pace }
 import ./paint { Look }
 import ./palettes { Glaze, Theme }
@@ -22,6 +23,7 @@ pub view Panel() {
     <Paces/>
     <Looks/>
     <Sizes/>
+    <Keepsakes/>
     <Footer/>
   </aside>
 }
@@ -155,6 +157,15 @@ view Sizes() {
         </button>
       }
     </Choices>
+  </section>
+}
+
+view Keepsakes() {
+  <section>
+    <header><h2>"Pattern"</h2></header>
+    <div class="deeds" role="group" aria-label="Pattern">
+      <button on.click={links.copy_link()}><Icon name={icons.link}/>"Copy link"</button>
+    </div>
   </section>
 }
 

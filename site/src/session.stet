@@ -7,6 +7,7 @@ import ./outline { Outline, Side }
 import ./pace { Pace }
 import ./paint { Look }
 import ./palettes { Theme }
+import ./pattern { Pattern }
 import ./plane { camera_for }
 import ./pouring { Flow }
 import ./scene { Display }
@@ -57,12 +58,26 @@ fn first_pace() -> Pace {
 
 fn new_seed() -> u32 { u32.wrap(Random.below(1_000_000_000)) }
 
+pub fn pattern() -> Pattern {
+  Pattern { pile: @world.pile, look: @display.look, theme: @display.theme }
+}
+
 pub fn start_over(new_side: Side) {
-  @world = World(Outline.hexagon(new_side), @world.pace, new_seed())
+  replace_world(World(Outline.hexagon(new_side), @world.pace, new_seed()))
+  if @seconds_to_tour is not none { @seconds_to_tour = idle_seconds }
+}
+
+pub fn open(opened: Pattern) {
+  replace_world(World.of(opened.pile, :still, new_seed()))
+  @display = Display { ..@display, look: opened.look, theme: opened.theme }
+  take_over()
+}
+
+fn replace_world(take fresh: World) {
+  @world = fresh
   @hand.leave()
   (@holder, @cursor, @goal) = (none, none, none)
   @starts += 1
-  if @seconds_to_tour is not none { @seconds_to_tour = idle_seconds }
 }
 
 fn take_over() { (@tour, @seconds_to_tour) = (none, none) }
@@ -111,8 +126,9 @@ pub fn set_theme(theme: Theme) { @display.theme = theme }
 pub fn toggle_boundary() { @display.shows_boundary = not @display.shows_boundary }
 
 pub fn advance(seconds: F32) {
-  // Time alone, and so the tour, never starts over or touches a pin.
+  // Time alone, and so the tour, never replaces the world or touches a pin.
   claim never uses start_over
+  claim never uses replace_world
   claim never uses World.unpin_all
   claim never uses World.set_pin_near
 

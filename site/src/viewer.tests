@@ -1,19 +1,20 @@
 // Helpers for tests that look at the page. They work out where things should be for themselves, and
 // don't ask the code that draws them.
 import test_tabs { BrowserTab, TestColor, css, open_blank_tab, wait }
+import ./pattern { Pattern }
 
 // A tab, and the side of the pavement that it shows.
 pub data Viewer { tab: BrowserTab, side: Int = 36 }
 
 // The GPU is drawn in software, so it only draws when a test looks.
-pub fn Viewer.new() -> Viewer {
-  tab = open_blank_tab()
+pub fn Viewer.new(address: Str = "/", side: Int = 36, browser: Str = "tab") -> Viewer {
+  tab = open_blank_tab(browser)
   tab.add_gpu()
   tab.resize(1000, 700)
   tab.set_frame_rate(20)
-  tab.visit("/")
+  tab.visit(address)
   tab.set_gpu_drawing(false)
-  Viewer { tab }
+  Viewer { tab, side }
 }
 
 // The smallest pavement has big tiles, and is quick to shuffle.
@@ -41,6 +42,43 @@ pub fn Viewer.fresh(side: Int, pins: [(Int, Int)] = []) -> Viewer {
   }
 
   viewer
+}
+
+// A heart with a side of 12 and a pin on (8, 8), as Ribbons in Dusk.
+pub fn Viewer.of_heart() -> Viewer {
+  viewer = Viewer.fresh(12, pins: [(8, 8)])
+  viewer.reach("Heart")
+  viewer.tab.click("Ribbons")
+  viewer.tab.click("Dusk")
+  viewer
+}
+
+pub fn Viewer.reach(self, shape: Str) {
+  @tab.click(shape)
+  wait(1200ms)
+}
+
+// The address that Copy link gives, without the site's name.
+pub fn link_from(tab: BrowserTab) -> Text {
+  tab.click("Copy link")
+  link = tab.copied() else ""
+  expect link.starts_with("http") and link.size <= 2000
+  "/#" + (link.cut_text("/#").1 else panic("the link has no pattern"))
+}
+
+// All of the pattern that's on the pavement, every height and pin included.
+pub fn pattern_in(tab: BrowserTab) -> Pattern {
+  Pattern.read(link_from(tab).replace("/#", "")) else panic("the link can't be read")
+}
+
+pub fn is_on(tab: BrowserTab, button: Str) -> Bool { tab.attribute(button, "aria-pressed") == "true" }
+
+// Whether the page is as a pattern that's opened leaves it.
+pub fn rests_at(tab: BrowserTab, pattern: Pattern) -> Bool {
+  pattern_in(tab) == pattern
+    and is_on(tab, "Still")
+    and tab.texts(css("#moves")) == ["0"]
+    and tab.count(css(".caption")) == 0
 }
 
 pub fn Viewer.shows(self, shape: Str, cubes: Int) -> Bool {

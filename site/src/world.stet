@@ -66,7 +66,14 @@ pub type World {
 pub fn World.new(outline: Outline, pace: Pace, seed: u32) -> World {
   claim result.pile.outline == outline and every stack: Stack { not result.pile.is_pinned(stack) }
 
-  pile = Pile.sloped(outline)
+  World.of(Pile.sloped(outline), pace, seed)
+}
+
+// A world in which nothing has happened to this pile yet.
+pub fn World.of(pile: Pile, pace: Pace, seed: u32) -> World {
+  claim identical(result.pile, pile) and result.pace == pace
+  claim result.moves == 0 and result.refused is none and not result.is_shaking()
+
   World { pace, glimpses: Glimpses(pile), frost: Frost(pile), pile, dice: Dice(seed) }
 }
 

@@ -1,0 +1,81 @@
+import test_tabs { css, open_tab, wait }
+import ./pattern { code_without_stairs, heart, heart_code, scrambled }
+import ./viewer { Viewer, is_on, link_from, pattern_in, rests_at }
+
+with test_tabs
+
+const refusal = "That link doesn't hold a pattern."
+
+test "the heart's link opens it in another browser, where its pin holds" {
+  set_time_limit(5m)
+  link = link_from(Viewer.of_heart().tab)
+  expect link == "/#{heart_code}"
+
+  friend = Viewer(link, side: 12, browser: "friend")
+  expect friend.shows("Heart", 899) and rests_at(friend.tab, heart())
+  expect is_on(friend.tab, "Ribbons") and is_on(friend.tab, "Dusk")
+  friend.tab.click("Star")
+  friend.look()
+  expect friend.is_told_of_pin() and friend.is_marked(8, 8, 1)
+}
+
+fn bad_codes() -> List<Text> {
+  [
+    heart_code.first_bytes(heart_code.size - 1),
+    heart_code.replace("AQwC", "AQwB"),
+    code_without_stairs(),
+    "%E2%",
+    "A".repeat(100_000),
+  ]
+}
+
+test "a new tab refuses a bad link, and boils the usual hexagon" {
+  tab = open_tab("/#{bad_codes()[each(0..5)]}")
+  expect tab.is_visible(refusal) and is_on(tab, "Boil") and tab.texts(css("#cubes")) == ["23,328"]
+}
+
+// The Scoop tool would be forgotten if the page were loaded again.
+test "over a page that's open, a bad link changes nothing, and a good one opens each time" {
+  tab = open_tab("/")
+  tab.click("Scoop")
+  for code in bad_codes() {
+    tab.click("Simmer")
+    tab.press("up")
+    before = pattern_in(tab)
+    tab.visit("/#{code}")
+    expect tab.is_visible(refusal) and pattern_in(tab) == before and is_on(tab, "Simmer")
+
+    wait(6s)
+    tab.visit("/#{heart_code}")
+    expect not tab.is_visible(refusal) and rests_at(tab, heart()) and is_on(tab, "Scoop")
+  }
+}
+
+test "a link leaves out the address's query, however long that is" {
+  tab = open_tab("/?from={"x".repeat(2000)}#{heart_code}")
+  expect link_from(tab) == "/#{heart_code}"
+}
+
+test "a pattern with a side that the page doesn't offer can be drawn and played with" {
+  set_time_limit(5m)
+  pattern = scrambled(each(1, 47), 5)
+  viewer = Viewer("/#{pattern.code()}")
+  expect rests_at(viewer.tab, pattern)
+  for key in ["up", "x", "o", "s", "t"] { viewer.tab.press(key) }
+  viewer.look()
+  expect viewer.tab.count(css(".caption")) == 1
+}
+
+data LockedClipboard {}
+
+LockedClipboard is Copier {
+  fn write(self, _text: Str) -> Copier.write { :refused }
+}
+
+test "a link that the browser won't copy is shown" with Copier = LockedClipboard {} {
+  tab = open_tab("/#{heart_code}")
+  tab.click("Copy link")
+  expect tab.value("Link").ends_with("/#{heart_code}") and tab.is_focused("Link")
+  tab.click("Close")
+  expect tab.count(css("dialog")) == 0
+}
