@@ -6,8 +6,10 @@ import gpu
 import graphics
 import widgets/toasts
 import widgets/tooltips
+import ./album
 import ./commands { Help, hear }
 import ./cursor { CursorRing }
+import ./gallery { Gallery }
 import ./hand { Hand }
 import ./links { BrowserCopier, Copier, LinkToCopy }
 import ./panel { Panel }
@@ -18,7 +20,8 @@ import ./world { World }
 with Copier = BrowserCopier {}
 
 // Every change to a World keeps its pinned stacks, and the page doesn't go round that: only
-// starting over and opening a pattern make a new world, and only the hand and the Unpin button set or pull a pin.
+// starting over and opening a pattern make a new world, and only the hand and the Unpin button set
+// or pull a pin.
 claim never uses World.new except [session.first_world, session.start_over]
 claim never uses World.of except [World.new, session.open]
 claim never uses World.unpin_all except [session.unpin_all]
@@ -32,6 +35,9 @@ claim never uses World.set_pin_near except [
 
 // Only a knob goes partway to an outline that the pins refuse.
 claim never uses World.reshape except [World.glide, Hand.move_to]
+
+// Nothing else changes what the browser has stored.
+claim never uses Storage.set except [album.keep, album.remove]
 
 var screen: HTMLCanvasElement? = none
 var has_gpu: Bool? = none
@@ -85,6 +91,7 @@ view Page() {
       if @has_gpu == false { <p class="notice">"This page needs WebGPU."</p> }
       if session.tour is some(tour) { <p class="caption" role="status">{tour.caption()}</p> }
     </div>
+    <Gallery/>
     <Help/>
     <LinkToCopy/>
     <toasts.ToastList/>

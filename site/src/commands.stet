@@ -1,6 +1,7 @@
 // The keyboard's shortcuts, and the help that lists them.
 import widgets/dialog
 import widgets/shortcuts { Command }
+import ./album
 import ./hand { Tool }
 import ./paint { Look }
 import ./palettes { Theme }
@@ -24,6 +25,7 @@ table Order  | keys: Str     | label: Str {
   next_theme | "c"           | "Next colors"
   boundary   | "b"           | "Show or hide the boundary"
   tour       | "t"           | "Start or stop the tour"
+  keep       | "k"           | "Keep the pattern in the album"
   help       | "?"           | "Help"
 }
 
@@ -52,6 +54,7 @@ pub fn hear(key: KeyEvent) {
     :next_theme => session.set_theme(after(session.display.theme, Theme.all))
     :boundary => session.toggle_boundary()
     :tour => session.toggle_tour()
+    :keep => if not key.repeat { album.keep(session.pattern()) }
     :help => open_help()
   }
 }

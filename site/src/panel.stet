@@ -1,6 +1,8 @@
 // The counts and the controls, beside the pavement.
 import icons { Icon }
+import ./album
 import ./commands { open_help }
+import ./gallery { open_gallery }
 import ./hand { Tool }
 import ./links
 import ./pace { Pace }
@@ -162,8 +164,14 @@ view Sizes() {
 
 view Keepsakes() {
   <section>
-    <header><h2>"Pattern"</h2></header>
+    <header>
+      <h2>"Pattern"</h2>
+      <button class="link" on.click={open_gallery()}>
+        <Icon name={icons.layout_grid}/>"Album"
+      </button>
+    </header>
     <div class="deeds" role="group" aria-label="Pattern">
+      <button on.click={album.keep(session.pattern())}><Icon name={icons.bookmark}/>"Keep"</button>
       <button on.click={links.copy_link()}><Icon name={icons.link}/>"Copy link"</button>
     </div>
   </section>

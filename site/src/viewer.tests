@@ -71,7 +71,9 @@ pub fn pattern_in(tab: BrowserTab) -> Pattern {
   Pattern.read(link_from(tab).replace("/#", "")) else panic("the link can't be read")
 }
 
-pub fn is_on(tab: BrowserTab, button: Str) -> Bool { tab.attribute(button, "aria-pressed") == "true" }
+pub fn is_on(tab: BrowserTab, button: Str) -> Bool {
+  tab.attribute(button, "aria-pressed") == "true"
+}
 
 // Whether the page is as a pattern that's opened leaves it.
 pub fn rests_at(tab: BrowserTab, pattern: Pattern) -> Bool {

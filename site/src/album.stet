@@ -1,0 +1,69 @@
+// The patterns that the browser keeps. Each is stored by itself, with its code in the key and its
+// rank as the value. So keeping or removing one is a single write that touches no other, whatever
+// another tab is doing, and no pattern can be there twice.
+import page
+import storage
+import widgets/toasts
+import ./entries { Entry, first_rank }
+import ./pattern { Pattern }
+
+// This area outlasts a browser that's killed, where :local could lose its last minute.
+const area = page.StorageArea.unsent
+const prefix = "album/"
+
+pub var entries = stored_entries()
+
+live other_tabs = storage.watch(prefix, on.outside_change: refresh())
+
+pub fn refresh() { @entries = stored_entries() }
+
+fn stored_entries() -> List<Entry> {
+  Storage.keys(area)
+    .filter_map(key => Entry.read(try key.strip_prefix(prefix), try Storage.get(area, key)))
+    .sorted_by(entry => -entry.rank)
+}
+
+fn key_of(pattern: Pattern) -> Text { prefix + pattern.code() }
+
+pub fn has(pattern: Pattern) -> Bool { Storage.get(area, key_of(pattern)) is not none }
+
+table Outcome | message: Str {
+  kept        | "Kept. It's first in your album."
+  moved       | "Kept already. It's now first in your album."
+  no_room     | "Your album is full, so this wasn't kept. Remove a pattern to make room."
+  not_stored  | "This browser wouldn't store the pattern, so it wasn't kept."
+  not_moved   | "Kept already, but this browser wouldn't move it to the front."
+}
+
+pub fn keep(pattern: Pattern) {
+  // Keeping writes only this pattern's own entry, and removes nothing.
+  claim before Storage.set(_, key, value) { key == key_of(pattern) and value is not none }
+
+  toasts.show(put_first(pattern).message)
+  refresh()
+}
+
+// This reads the storage again, since a tab that was asleep may not have heard another's writes.
+fn put_first(pattern: Pattern) -> Outcome {
+  rank = first_rank(stored_entries(), pattern.code()) else return :no_room
+  was_kept = has(pattern)
+  if Storage.set(area, key_of(pattern), "{rank}") {
+    if was_kept { :moved } else { :kept }
+  } else {
+    if was_kept { :not_moved } else { :not_stored }
+  }
+}
+
+pub fn remove(pattern: Pattern) {
+  claim before Storage.set(_, key, value) { value is not none or key == key_of(pattern) }
+
+  is_removed = Storage.set(area, key_of(pattern), none)
+  refresh()
+  if is_removed { offer_back(pattern) } else { toasts.show("This browser wouldn't remove it.") }
+}
+
+action offer_back(pattern: Pattern) {
+  restart if running
+
+  if await toasts.show_with_button("Removed.", "Put it back") { keep(pattern) }
+}
