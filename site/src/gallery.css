@@ -1,6 +1,14 @@
 .gallery { width: 58rem; }
 .close { position: absolute; inset: 1rem 1rem auto auto; color: var(--brass); }
 
+.shelves { display: grid; grid-template-columns: 1fr 13.6rem; gap: 1.1rem; }
+#recent { padding-left: 1.1rem; border-left: 1px solid var(--rule); }
+
+@media (max-width: 700px) {
+  .shelves { grid-template-columns: 100%; }
+  #recent { padding: 1.1rem 0 0; border-left: none; border-top: 1px solid var(--rule); }
+}
+
 section { outline: none; }
 header { display: flex; align-items: baseline; gap: 0.6rem; margin-bottom: 0.8rem; }
 h2 { margin: 0; }

@@ -1,4 +1,4 @@
-// The dialog that shows the album.
+// The dialog that shows the album, and Recent beside it.
 import icons { Icon }
 import widgets/dialog
 import ./album
@@ -26,7 +26,7 @@ pub view Gallery() {
       <button class="ghost icon close" aria-label="Close" on.click={@shows_gallery = false}>
         <Icon name={icons.x}/>
       </button>
-      <div class="shelves"><Album/></div>
+      <div class="shelves"><Album/><Recent/></div>
     </dialog.Dialog>
   }
 }
@@ -55,6 +55,22 @@ view Album() {
             <Icon name={icons.trash}/>
           </button>
         </li>
+      }
+    </ul>
+  </section>
+}
+
+view Recent() {
+  <section id="recent">
+    <header><h2>"Recent"</h2><p>"until a reload"</p></header>
+    if session.recent.patterns.is_empty() {
+      <p class="vacant">
+        "When you open a pattern or start over, the one that you leave waits here."
+      </p>
+    }
+    <ul>
+      for at, pattern in session.recent.patterns key pattern.code() {
+        <li><Card pattern={pattern} name="recent pattern {at + 1}, {summary(pattern)}"/></li>
       }
     </ul>
   </section>

@@ -28,6 +28,7 @@ task open_link {
   code = router.fragment()
   if code.is_empty() { return }
   match Pattern.read(code) {
+    some(pattern) if router.arrival == :loaded => session.begin_with(pattern)
     some(pattern) => session.open(pattern)
     none => toasts.show("That link doesn't hold a pattern.")
   }

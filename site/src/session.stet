@@ -1,6 +1,7 @@
 // The world that's on show, and what the viewer has chosen.
 import shading { Vec2, vec2 }
 import widgets/toasts
+import ./album
 import ./cursor { Cursor, Steps }
 import ./hand { Hand, Tool }
 import ./outline { Outline, Side }
@@ -10,6 +11,7 @@ import ./palettes { Theme }
 import ./pattern { Pattern }
 import ./plane { camera_for }
 import ./pouring { Flow }
+import ./recent { Recent }
 import ./scene { Display }
 import ./shapes { Shape }
 import ./tour { Tour }
@@ -43,6 +45,8 @@ var seconds_to_tour: F32? = if first_pace() == :boil { idle_seconds } else { non
 // This counts the fresh starts, each of which needs a clean picture.
 pub var starts = 0
 
+pub var recent = Recent()
+
 pub live side = @world.pile.outline.side
 pub live shape = if @goal is not none { @goal } else { @current_shape }
 live current_shape = Shape.all.first_where(one => one.outline(@side) == @world.pile.outline)
@@ -73,7 +77,15 @@ pub fn open(opened: Pattern) {
   take_over()
 }
 
+// Nobody has seen the pavement that this replaces.
+pub fn begin_with(opened: Pattern) {
+  open(opened)
+  @recent = Recent()
+}
+
 fn replace_world(take fresh: World) {
+  replaced = pattern()
+  if not album.has(replaced) { @recent.add(replaced) }
   @world = fresh
   @hand.leave()
   (@holder, @cursor, @goal) = (none, none, none)

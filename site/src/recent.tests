@@ -1,0 +1,70 @@
+import test_tabs { open_tab }
+import ./album { cubes_in, open_from, remove_at, tab_with_full_album }
+import ./outline { Stack }
+import ./pattern { heart, heart_code, plain }
+import ./viewer { Viewer, pattern_in, rests_at }
+
+with test_tabs
+
+// The 23,328 cubes are the first pavement's, which was started over to make the heart.
+test "an opening passes over any pins, and browsing the album doesn't push the work out" {
+  set_time_limit(5m)
+  viewer = Viewer.of_heart()
+  (tab, middle) = (viewer.tab, Stack { x: 5, y: 5 })
+  tab.click("Keep")
+  tab.click("Start over with a side of 12")
+  viewer.hold_at(5.5, 5.5, 7.0, 0s)
+  work = pattern_in(tab)
+  expect work.pile.height(middle) == 7 and work.pile.is_pinned(middle)
+  expect heart().pile.height(middle) == 12
+  for _ in 0..8 {
+    open_from(tab, "album", 1)
+    expect rests_at(tab, heart()) and not viewer.is_told_of_pin()
+    expect cubes_in(tab, "recent") == [864, 23_328]
+  }
+
+  open_from(tab, "recent", 1)
+  expect rests_at(tab, work) and tab.is_visible("Unpin 1")
+  expect cubes_in(tab, "recent") == [864, 23_328]
+}
+
+test "a pattern that a full album refused comes back from Recent, and is kept once there's room" {
+  set_time_limit(2m)
+  tab = tab_with_full_album()
+  tab.click("Keep")
+  open_from(tab, "album", 24)
+  tab.click("Keep")
+  remove_at(tab, 24)
+  open_from(tab, "recent", 1)
+  tab.click("Keep")
+  expect cubes_in(tab, "album") == [1056, 864] + List.filled_by(22, k => 1048 - 8 * k)
+}
+
+test "Recent has the last six that were replaced, each once, until a reload" {
+  tab = open_tab("/")
+  for side in [2, 4, 6, 8, 10, 12, 6] { tab.visit("/#{plain(:hexagon, side).code()}") }
+  tab.click("Start over with a side of 24")
+  expect cubes_in(tab, "recent") == [108, 864, 500, 256, 32, 4]
+  open_from(tab, "recent", 6)
+  expect rests_at(tab, plain(:hexagon, 2))
+  expect cubes_in(tab, "recent") == [6912, 108, 864, 500, 256, 32]
+  tab.reload()
+  expect cubes_in(tab, "recent").is_empty()
+}
+
+test "a link that's pasted replaces work, but one that the page starts with replaces nothing" {
+  tab = open_tab("/#{heart_code}")
+  expect cubes_in(tab, "recent").is_empty()
+  tab.press("up")
+  tab.click("Album")
+  tab.visit("/#{heart_code}")
+  expect cubes_in(tab, "recent") == [907] and cubes_in(tab, "album").is_empty()
+}
+
+test "a kept pattern in other colors is another pattern" {
+  tab = open_tab("/#{heart_code}")
+  for key in ["k", "c"] { tab.press(key) }
+  open_from(tab, "album", 1)
+  open_from(tab, "recent", 1)
+  expect rests_at(tab, Pattern { ..heart(), theme: :harbor })
+}
