@@ -1,7 +1,9 @@
 // The counts and the controls, beside the pavement.
+import browser
 import icons { Icon }
 import ./album
 import ./commands { open_help }
+import ./drawing { drawing_of }
 import ./gallery { open_gallery }
 import ./hand { Tool }
 import ./links
@@ -173,8 +175,15 @@ view Keepsakes() {
     <div class="deeds" role="group" aria-label="Pattern">
       <button on.click={album.keep(session.pattern())}><Icon name={icons.bookmark}/>"Keep"</button>
       <button on.click={links.copy_link()}><Icon name={icons.link}/>"Copy link"</button>
+      <button on.click={save_drawing()}><Icon name={icons.download}/>"Save drawing"</button>
     </div>
   </section>
+}
+
+fn save_drawing() {
+  pattern = session.pattern()
+  name = "frozen-corners-{pattern.pile.outline.side}-{pattern.pile.cubes}.svg"
+  Files.download(File([drawing_of(pattern)], name, type: "image/svg+xml"))
 }
 
 view Footer() {

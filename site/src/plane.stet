@@ -1,9 +1,9 @@
 // The plane of the picture. A place in it is measured in the edges of tiles, from the middle of the
 // hexagon, with y running down. A lattice point is the same place as (u, v), which tiling.stet
 // uses.
-import shading { Camera2d, Vec2, floor, vec2 }
+import shading { Camera2d, Vec2, Vec3, floor, vec2, vec3 }
 import ./outline { Corner, Height, Outline, Stack }
-import ./tiling { Coordinate, Triangle, reach }
+import ./tiling { Coordinate, Face, Tile, Triangle, reach }
 
 // The distance between two rows of the lattice.
 pub const row_gap: F32 = 0.8660254
@@ -15,6 +15,26 @@ pub fn place_of(point: Vec2) -> Vec2 {
 // The middle of the top of a stack.
 pub fn top_of(stack: Stack, height: Height) -> Vec2 {
   place_of(vec2(F32(stack.x - height), F32(stack.y - height)) + 0.5)
+}
+
+pub fn normal_of(face: Face) -> Vec3 {
+  match face {
+    :right => vec3(1, 0, 0)
+    :left => vec3(0, 1, 0)
+    :top => vec3(0, 0, 1)
+  }
+}
+
+// The places of a tile's corners, in order around it. A wall's upper two come first.
+pub fn corners_of(tile: Tile) -> List<Vec2> {
+  vertex = vec2(F32(tile.cube.x), F32(tile.cube.y)) - F32(tile.cube.z)
+  (along, opposite) = match tile.face {
+    :right => (vec2(0, -1), vec2(1, 0))
+    :left => (vec2(-1, 0), vec2(0, 1))
+    :top => (vec2(0, -1), vec2(-1, -1))
+  }
+
+  [Vec2.zero(), along, opposite, opposite - along].map(offset => place_of(vertex + offset))
 }
 
 pub fn lattice_point(place: Vec2) -> Vec2 {

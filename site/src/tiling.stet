@@ -130,3 +130,17 @@ pub proof fn tiles_fit_the_outline(pile: Pile, tile: Tile, a: Triangle, b: Trian
   require is_exposed(pile, tile) and covers(tile, a) and covers(tile, b)
   claim is_paved(pile.outline, a) == is_paved(pile.outline, b)
 }
+
+// Every diamond of the pavement, once. Each has just one triangle that points right.
+pub fn tiles_of(pile: Pile) -> List<Tile> {
+  side = pile.outline.side
+  var tiles = List<Tile>()
+  for u in -side..side {
+    for v in -side..side {
+      triangle = Triangle { u, v, points_right: true }
+      if is_paved(pile.outline, triangle) { tiles.push(tile_at(pile, triangle)) }
+    }
+  }
+
+  tiles
+}
