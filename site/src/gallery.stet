@@ -3,6 +3,7 @@ import icons { Icon }
 import widgets/dialog
 import ./album
 import ./entries { album_size }
+import ./miniature { Miniature }
 import ./pattern { Pattern }
 import ./session
 
@@ -82,6 +83,7 @@ fn summary(pattern: Pattern) -> Text {
 
 view Card(pattern: Pattern, name: Str) {
   <button class="plain open" aria-label="Open {name}" on.click={session.open(pattern)}>
+    <Miniature pattern={pattern}/>
     <span>"Side {pattern.pile.outline.side}"</span>
     <small>{pattern.pile.cubes.with_noun("cube", "cubes")}</small>
   </button>

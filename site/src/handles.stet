@@ -17,6 +17,19 @@ pub fn handle_of(outline: Outline, corner: Corner) -> Vec2 {
     + (toward(corner.next()) - toward(corner)) * F32(bite.after)
 }
 
+// The outline as a polygon, with three points for each bite.
+pub fn corners_around(outline: Outline) -> List<Vec2> {
+  var points = List<Vec2>()
+  for corner in Corner.all {
+    (tip, bite) = (toward(corner), outline.bite(corner))
+    start = tip * F32(outline.side) + (toward(corner.previous()) - tip) * F32(bite.before)
+    end = tip * F32(outline.side) + (toward(corner.next()) - tip) * F32(bite.after)
+    points.extend([start, handle_of(outline, corner), end])
+  }
+
+  points
+}
+
 // The nearest handle that's within reach. Where two bites meet, both of theirs may be.
 pub fn corner_near(outline: Outline, place: Vec2, reach: F32) -> Corner? {
   var found: Corner? = none, least = reach

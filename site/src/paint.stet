@@ -9,7 +9,7 @@ pub table Look | label: Str {
   ribbons      | "Ribbons"
 }
 
-const grout = srgb(0x141a33)
+pub const grout = srgb(0x141a33)
 
 // A hollow loses more green and blue than red, which keeps its shadow warm.
 const shading_by_relief = rgb(0.32, 0.48, 0.44)

@@ -1,5 +1,5 @@
 // Some outlines that give the boundary a handsome shape.
-import ./handles { handle_of, toward }
+import ./handles { corners_around }
 import ./outline { Corner, Outline, Side }
 
 // Each has the same bite, in twelfths of a side, out of some of its corners.
@@ -35,16 +35,7 @@ pub fn Shape.outline(self, side: Side) -> Outline {
 
 // The points of a polygon for the shape's button, which reach 12 from the origin.
 pub fn Shape.icon(self) -> Text {
-  outline = @outline(12)
-  var points = List<Text>()
-  for corner in Corner.all {
-    (tip, bite) = (toward(corner), outline.bite(corner))
-    start = tip * 12 + (toward(corner.previous()) - tip) * F32(bite.before)
-    end = tip * 12 + (toward(corner.next()) - tip) * F32(bite.after)
-    for point in [start, handle_of(outline, corner), end] {
-      points.push("{F64(point.x).to_fixed(1)},{F64(point.y).to_fixed(1)}")
-    }
-  }
-
-  points.join(" ")
+  corners_around(@outline(12))
+    .map(point => "{F64(point.x).to_fixed(1)},{F64(point.y).to_fixed(1)}")
+    .join(" ")
 }
