@@ -33,16 +33,21 @@ main { display: grid; grid-template: 100dvh / 20.5rem 1fr; }
 }
 
 /* Messages lie over the panel's title, so that they hide none of the pavement. */
-.toasts, dialog.link-to-copy { inset: 0.5rem auto auto 0.5rem; width: 19.5rem; max-width: none; margin: 0; }
-.toasts { gap: 0.3rem; }
-.toast { width: 100%; padding-block: 0.4rem; color: #eef1fb; background: #1d2850; border-color: var(--brass); }
+:root { --message-inset: 0.4rem auto auto 0.5rem; --message-width: 19.5rem; }
+.toasts { --toasts-inset: var(--message-inset); width: var(--message-width); }
+:root:has(dialog[open]) .toasts { --toasts-inset: auto auto 0.4rem 0.5rem; }
+.toast { width: 100%; padding-block: 0.35rem; color: #eef1fb; background: #1d2850; border-color: var(--brass); }
 
 /* On a phone the pavement comes first, and the controls scroll beneath it. */
 @media (max-width: 700px) {
-  :root { --stage-height: min(110vw, 60dvh); }
+  :root {
+    --stage-height: min(110vw, 60dvh);
+    --message-inset: calc(var(--stage-height) + 0.4rem) auto auto 0.5rem;
+    --message-width: calc(100vw - 1rem);
+  }
+
   main { grid-template: var(--stage-height) minmax(0, 1fr) / 100%; height: 100dvh; }
   .stage { grid-area: 1 / 1; }
-  .toasts, dialog.link-to-copy { top: calc(var(--stage-height) + 0.5rem); width: calc(100% - 1rem); }
 }
 
 dialog { color: #eef1fb; background: #121a33; border-color: var(--rule); }
@@ -50,4 +55,6 @@ dialog h2 { font-weight: 500; color: var(--brass); outline: none; }
 dialog p { color: #c3cbe6; }
 dialog footer button { color: #171204; background: var(--brass); }
 dialog.help { width: 34rem; }
+dialog.link-to-copy { inset: var(--message-inset); width: var(--message-width); max-width: none; margin: 0; }
+dialog.link-to-copy input { width: 100%; }
 dialog.link-to-copy::backdrop { background: none; backdrop-filter: none; }
