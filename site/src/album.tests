@@ -18,6 +18,7 @@ pub fn cubes_in(tab: BrowserTab, shelf: Str) -> List<Int> {
 pub fn open_from(tab: BrowserTab, shelf: Str, place: Int) {
   tab.click(role(:button, "Album"))
   tab.click(css("#{shelf} li:nth-child({place}) .open"))
+  wait(500ms)
 }
 
 pub fn remove_at(tab: BrowserTab, place: Int) {
@@ -145,6 +146,7 @@ test "the keys alone open a pattern, remove it and put it back" {
   for key in ["k", "up"] { tab.press(key) }
   tab.press_in("Album", "enter")
   for key in ["tab", "enter"] { tab.press(key) }
+  wait(500ms)
   expect rests_at(tab, heart())
 
   tab.press_in("Album", "enter")
@@ -183,4 +185,20 @@ test "whatever two tabs keep and remove, both show the same plain list" (
   for tab in tabs {
     expect cubes_in(tab, "album") == model.map(pattern => pattern.pile.cubes)
   }
+}
+
+// The fourth card lies over the pavement, which a second click could pour a cube on.
+test "a double click opens a pattern exactly, and removes only one" {
+  set_time_limit(5m)
+  tab = tab_with_full_album()
+  tab.click("Album")
+  (card, bin) = (css("#album li:nth-child(4) .open"), css("#album li:nth-child(4) .remove"))
+  expect tab.bounding_box(card).x > tab.bounding_box(css(".stage")).x
+  tab.double_click(card)
+  wait(500ms)
+  expect tab.texts(css("#cubes")) == ["1,024"]
+
+  tab.click("Album")
+  tab.double_click(bin)
+  expect tab.count(css("#album li")) == 23
 }

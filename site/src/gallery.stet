@@ -7,24 +7,38 @@ import ./miniature { Miniature }
 import ./pattern { Pattern }
 import ./session
 
-var shows_gallery = false
+type Presence = shut | shown | fading
+
+var presence = Presence.shut
 
 pub fn open_gallery() {
   album.refresh()
-  @shows_gallery = true
+  @presence = :shown
 }
 
-// Whether a pattern is opened from here or by a link, the dialog would hide it.
+// Whether a pattern is opened from here or by a link, the dialog would hide it. It fades for long
+// enough to keep the rest of a double click off the pavement.
 task make_way {
   restart on session.starts
 
-  @shows_gallery = false
+  if @presence == :shut { return }
+  @presence = :fading
+  await sleep(400ms)
+  if @presence == :fading { @presence = :shut }
 }
 
+// By the second click of a double click, another card may have moved under the pointer.
+fn is_first_click(event: PointerEvent) -> Bool { event.click_count <= 1 }
+
 pub view Gallery() {
-  if @shows_gallery {
-    <dialog.Dialog class="gallery" aria-label="Your patterns" on.close={@shows_gallery = false}>
-      <button class="ghost icon close" aria-label="Close" on.click={@shows_gallery = false}>
+  if @presence != :shut {
+    <dialog.Dialog
+      class="gallery"
+      class.fading={@presence == :fading}
+      aria-label="Your patterns"
+      on.close={@presence = :shut}
+    >
+      <button class="ghost icon close" aria-label="Close" on.click={@presence = :shut}>
         <Icon name={icons.x}/>
       </button>
       <div class="shelves"><Album/><Recent/></div>
@@ -51,7 +65,7 @@ view Album() {
           <button
             class="plain remove"
             aria-label="Remove {name}"
-            on.click={album.remove(entry.pattern)}
+            on.click={if is_first_click(event) { album.remove(entry.pattern) }}
           >
             <Icon name={icons.trash}/>
           </button>
@@ -82,7 +96,11 @@ fn summary(pattern: Pattern) -> Text {
 }
 
 view Card(pattern: Pattern, name: Str) {
-  <button class="plain open" aria-label="Open {name}" on.click={session.open(pattern)}>
+  <button
+    class="plain open"
+    aria-label="Open {name}"
+    on.click={if is_first_click(event) { session.open(pattern) }}
+  >
     <Miniature pattern={pattern}/>
     <span>"Side {pattern.pile.outline.side}"</span>
     <small>{pattern.pile.cubes.with_noun("cube", "cubes")}</small>

@@ -1,4 +1,4 @@
-import test_tabs { open_tab }
+import test_tabs { open_tab, wait }
 import ./album { cubes_in, open_from, remove_at, tab_with_full_album }
 import ./outline { Stack }
 import ./pattern { heart, heart_code, plain }
@@ -58,6 +58,7 @@ test "a link that's pasted replaces work, but one that the page starts with repl
   tab.press("up")
   tab.click("Album")
   tab.visit("/#{heart_code}")
+  wait(500ms)
   expect cubes_in(tab, "recent") == [907] and cubes_in(tab, "album").is_empty()
 }
 
