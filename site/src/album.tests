@@ -1,4 +1,5 @@
 import test_tabs { BrowserTab, css, open_tab, role, wait }
+import ./dice { Dice }
 import ./pattern { code_without_stairs, heart, heart_code, plain, scrambled }
 import ./viewer { Viewer, is_on, link_from, pattern_in, rests_at }
 
@@ -156,34 +157,30 @@ test "the keys alone open a pattern, remove it and put it back" {
   expect tab.texts(css("#album small")) == ["899 cubes"]
 }
 
-type Deed = keep(u8) | remove(u8) | reload
-
-test "whatever two tabs keep and remove, both show the same plain list" (
-  deeds: [(Bool, Deed); 10],
-) {
-  set_time_limit(3m)
+test "whatever two tabs keep and remove, both show the same plain list" {
+  set_time_limit(5m)
   tabs = [open_tab("/"), open_tab("/")]
-  var model = List<Pattern>()
-  for (is_second, deed) in deeds {
-    tab = tabs[Int(is_second)]
-    match deed {
-      :keep(number) => {
-        pattern = scrambled(3 + number % 4, 1)
+  var model = List<Pattern>(), dice = Dice(u32(each(0..3)))
+  for _ in 0..60 {
+    tab = tabs[dice.below(2)]
+    match dice.below(4) {
+      0 => tab.reload()
+      1 if not model.is_empty() => {
+        at = dice.below(model.size)
+        remove_at(tab, at + 1)
+        _ = model.remove(at)
+      }
+      else => {
+        pattern = scrambled(3 + dice.below(6), 1)
         tab.visit("/#{pattern.code()}")
         tab.click("Keep")
         model = [pattern] + model.filter(other => other != pattern)
       }
-      :remove(number) => if not model.is_empty() {
-        at = Int(number) % model.size
-        remove_at(tab, at + 1)
-        _ = model.remove(at)
-      }
-      :reload => tab.reload()
     }
-  }
 
-  for tab in tabs {
-    expect cubes_in(tab, "album") == model.map(pattern => pattern.pile.cubes)
+    for shown in tabs {
+      expect cubes_in(shown, "album") == model.map(kept => kept.pile.cubes)
+    }
   }
 }
 
