@@ -1,5 +1,6 @@
 import test_tabs { BrowserTab, css, open_tab, role, wait }
 import ./dice { Dice }
+import ./outline { Stack }
 import ./pattern { code_without_stairs, heart, heart_code, plain, scrambled }
 import ./viewer { Viewer, is_on, link_from, pattern_in, rests_at }
 
@@ -198,4 +199,46 @@ test "a double click opens a pattern exactly, and removes only one" {
   tab.click("Album")
   tab.double_click(bin)
   expect tab.count(css("#album li")) == 23
+}
+
+test "the largest pattern, with 1,152 pins, is kept and sent in mid-boil" {
+  set_time_limit(5m)
+  viewer = Viewer.fresh(48)
+  tab = viewer.tab
+  viewer.reach("Pinwheel")
+  tab.click("Boil")
+  wait(5s)
+  var pinned = pattern_in(tab)
+  for x in 0..48 {
+    for y in 0..48 { pinned.pile.set_pin(Stack { x, y }, (x + y) % 2 == 0) }
+  }
+
+  tab.visit("/#{pinned.code()}")
+  tab.click("Boil")
+  wait(300ms)
+  tab.click("Keep")
+  (link, taken, moves) = (link_from(tab), pattern_in(tab), viewer.figure("moves"))
+  wait(200ms)
+  expect is_on(tab, "Boil") and viewer.figure("moves") > moves and pattern_in(tab) != taken
+
+  friend = open_tab(link, browser: "friend")
+  expect rests_at(friend, taken) and friend.is_visible("Unpin 1152")
+  expect cubes_in(friend, "album").is_empty() and cubes_in(tab, "album") == [55_296]
+  open_from(tab, "album", 1)
+  expect rests_at(tab, taken)
+}
+
+test "Keep, Copy link and Save drawing stop neither a shape that's on its way nor the tour" {
+  set_time_limit(5m)
+  viewer = Viewer.fresh(12)
+  (tab, start) = (viewer.tab, each("Heart", "Tour"))
+  tab.click(start)
+  wait(500ms)
+  partway = pattern_in(tab)
+  expect 0 < partway.pile.outline.bite(:top).before < 6
+  for button in ["Keep", "Save drawing"] { tab.click(button) }
+  wait(2s)
+  expect is_on(tab, "Heart") and tab.is_checked("Tour") == (start == "Tour")
+  open_from(tab, "album", 1)
+  expect rests_at(tab, partway)
 }
