@@ -54,10 +54,10 @@ fn put_first(pattern: Pattern) -> Outcome {
   }
 }
 
-pub fn remove(pattern: Pattern) {
-  claim before Storage.set(_, key, value) { value is not none or key == key_of(pattern) }
+fn erase(pattern: Pattern) -> Bool { Storage.set(area, key_of(pattern), none) }
 
-  is_removed = Storage.set(area, key_of(pattern), none)
+pub fn remove(pattern: Pattern) {
+  is_removed = erase(pattern)
   refresh()
   if is_removed { offer_back(pattern) } else { toasts.show("This browser wouldn't remove it.") }
 }

@@ -36,8 +36,10 @@ claim never uses World.set_pin_near except [
 // Only a knob goes partway to an outline that the pins refuse.
 claim never uses World.reshape except [World.glide, Hand.move_to]
 
-// Nothing else changes what the browser has stored.
-claim never uses Storage.set except [album.keep, album.remove]
+// Only a card's own button takes a pattern out of the album, since keeping removes nothing.
+claim never uses Storage.set except [album.keep, album.erase]
+claim never uses album.erase except [album.remove]
+claim never uses album.remove except [gallery.Album]
 
 var screen: HTMLCanvasElement? = none
 var has_gpu: Bool? = none

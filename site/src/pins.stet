@@ -7,6 +7,8 @@ import ./tiling { Triangle, is_paved }
 
 // A bite may hide the top of a stack, along with its pin.
 fn stacks_in_view(pile: Pile, is_wanted: fn(Stack) -> Bool) -> List<Stack> {
+  claim every stack in result { pile.outline.has(stack) }
+
   var stacks = List<Stack>()
   for x in 0..pile.outline.side {
     for y in 0..pile.outline.side {
@@ -25,6 +27,8 @@ fn half_of_top(pile: Pile, stack: Stack) -> Triangle {
 }
 
 fn nearest(pile: Pile, stacks: [Stack], place: Vec2, reach: F32) -> Stack? {
+  claim if result is some(stack) { stacks.has(stack) }
+
   var found: Stack? = none, least = reach
   for stack in stacks {
     distance = (top_of(stack, pile.height(stack)) - place).length()
@@ -36,6 +40,8 @@ fn nearest(pile: Pile, stacks: [Stack], place: Vec2, reach: F32) -> Stack? {
 
 // The stack whose top is at a place. On a wall, it's the one whose top is nearest.
 pub fn stack_near(pile: Pile, place: Vec2) -> Stack? {
+  claim if result is some(stack) { pile.outline.has(stack) }
+
   stacks = stacks_in_view(pile, _ => true)
   under = stacks.first_where(stack => outside_top(place - top_of(stack, pile.height(stack))) <= 0)
   if under is none { nearest(pile, stacks, place, 3) } else { under }

@@ -50,6 +50,9 @@ pub type World {
   // These cover each method that's added later, too.
   claim every method { keeps_pinned_heights(old @pile, @pile) }
   claim every method except [set_pin_near, unpin_all] { keeps_pins(old @pile, @pile) }
+  claim every method {
+    if (old @pile).has_pins_only_in_room() { @pile.has_pins_only_in_room() }
+  }
   claim every method except [flow, reshape, glide] { @pile.cubes == old @pile.cubes }
   claim every method except [reshape, glide] { @pile.outline == old @pile.outline }
 
