@@ -51,7 +51,7 @@ main { display: grid; grid-template: 100dvh / 20.5rem 1fr; }
 }
 
 dialog { color: #eef1fb; background: #121a33; border-color: var(--rule); }
-dialog h2 { font-weight: 500; color: var(--brass); outline: none; }
+dialog :is(h2, h3) { font-weight: 500; color: var(--brass); outline: none; }
 dialog p { color: #c3cbe6; }
 dialog footer button { color: #171204; background: var(--brass); }
 dialog.help { width: 34rem; }

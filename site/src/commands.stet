@@ -2,6 +2,7 @@
 import widgets/dialog
 import widgets/shortcuts { Command }
 import ./album
+import ./entries { album_size }
 import ./hand { Tool }
 import ./paint { Look }
 import ./palettes { Theme }
@@ -87,6 +88,26 @@ pub view Help() {
       <p>
         "The white thread parts the tiles that have moved lately from those that haven't, and the fine rings show where it has been. At a boil, an edit also shakes the pile. Choose a gentler pace to sculpt it."
       </p>
+      <h3>"Keeping a pattern"</h3>
+      <p>
+        "A pattern is the pavement as it stands, with its pins, look and colors. "
+        <b>"Keep"</b>
+        " puts it first in your "
+        <b>"Album"</b>
+        ", which holds {album_size} and stays in this browser. Choose one there to open it, at Still, or press its bin to remove it. Playing on never changes what you kept."
+      </p>
+      <p>
+        "Beside the album, "
+        <b>"Recent"</b>
+        " has the last six patterns that you left without keeping, by opening another or starting over. They last until a reload."
+      </p>
+      <p>
+        <b>"Copy link"</b>
+        " gives an address that opens the pattern in anyone's browser. "
+        <b>"Save drawing"</b>
+        " downloads an SVG to print, with a key that says how many diamonds of each color to cut."
+      </p>
+      <h3>"Keys"</h3>
       <shortcuts.Sheet commands={commands}/>
       <footer><button on.click={@shows_help = false}>"Close"</button></footer>
     </dialog.Dialog>

@@ -21,11 +21,15 @@ test "keys go round the choices, and the panel follows them" {
   expect not tab.is_checked("Boundary")
 }
 
-test "the help explains the corners and lists the keys" {
+test "the help explains the corners and the album, and lists the keys" {
   tab = open_tab("/")
   tab.click("Help")
   expect tab.has_text(role(:dialog), "Why do the corners freeze?")
   expect tab.has_text(role(:dialog), "Pour in a handful")
+  for words in ["Keep the pattern", "Album", "Recent", "Copy link", "Save drawing"] {
+    expect tab.has_text(role(:dialog), words)
+  }
+
   tab.click("Close")
   expect tab.count(role(:dialog)) == 0
 }
