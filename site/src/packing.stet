@@ -76,6 +76,8 @@ fn bytes_of(bits: [Bool]) -> List<u8> {
 
   var bytes = List.filled((bits.size + 7) / 8, u8(0))
   for at, bit in bits {
+    invariant every k in 0..bits.size { bit_at(bytes, k) == (k < at and bits[k]) }
+
     if bit { bytes[at / 8] |= 1 << (at % 8) }
   }
 
