@@ -53,7 +53,6 @@ fn read_row(bits: [Bool], side: Side) -> Row {
 
   var heights = List<Int>()
   for step in 0..2 * side {
-    invariant heights.size <= step
     invariant every pile: Pile, x: Place {
       if holds_row(bits, pile, x) { are_heights_before(heights, pile, x, step) }
     }
@@ -116,7 +115,6 @@ pub fn pack(pile: Pile) -> List<u8> {
     spec before = bytes
     row = bytes_of(row_bits(pile, x))
     bytes.extend(row)
-    prove row_bytes(bytes, side, x) == row
     prove every done: Place {
       if done < x {
         row_bytes(bytes, side, done) == row_bytes(before, side, done)

@@ -145,8 +145,6 @@ proof fn supported_stacks_descend(heights: [Height], back: Stack, front: Stack) 
   claim if back.x <= front.x and back.y <= front.y { heights[slot(back)] >= heights[slot(front)] }
   decreases front.x + front.y
 
-  prove is_supported(heights, front)
-
   if back.x < front.x {
     supported_stacks_descend(heights, back, Stack { x: front.x - 1, y: front.y })
   } else if back.y < front.y {
