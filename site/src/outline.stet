@@ -13,6 +13,9 @@ pub type Place = Int where 0 <= it < longest_side
 // One square of the floor. In a small room, the squares that lie outside it stay empty.
 pub data Stack { x: Place, y: Place }
 
+// The stack that's across the upright line down the middle. Those with x > y are on its right.
+pub fn Stack.twin(self) -> Stack { Stack { x: @y, y: @x } }
+
 // The corners go clockwise.
 pub type Corner = top | upper_right | lower_right | bottom | lower_left | upper_left
 
@@ -129,6 +132,24 @@ pub fn Outline.most(self, stack: Stack) -> Height {
     if stack.x >= @side - right.before { @side - right.after } else { @side },
     if stack.y >= @side - left.after { @side - left.before } else { @side },
   )
+}
+
+// This compares the stacks' limits and not the bites, since a bite with no depth takes nothing.
+pub fn Outline.is_symmetric(self) -> Bool {
+  claim result == every stack: Stack {
+    @least(stack) == @least(stack.twin()) and @most(stack) == @most(stack.twin())
+  }
+
+  for x in 0..@side {
+    for y in 0..@side {
+      stack = Stack { x, y }
+      if @least(stack) != @least(stack.twin()) or @most(stack) != @most(stack.twin()) {
+        return false
+      }
+    }
+  }
+
+  true
 }
 
 // The nearest height to this one that the outline lets the stack have.

@@ -27,6 +27,22 @@ test "the other three close a block off" {
   expect bitten_at(:upper_left) == List.filled(4, Text("0-4 0-4 0-3 0-3"))
 }
 
+test "an outline is the same on both sides if its bites face each other, or have no depth" {
+  hexagon = Outline.hexagon(12)
+  for (left, right) in [(Corner.upper_left, Corner.upper_right), (:lower_left, :lower_right)] {
+    bitten = hexagon.with_bite(left, 2, 4)
+    expect not bitten.is_symmetric() and not bitten.with_bite(right, 2, 4).is_symmetric()
+    expect bitten.with_bite(right, 4, 2).is_symmetric()
+  }
+
+  for corner in [Corner.top, :bottom] {
+    expect hexagon.with_bite(corner, 4, 4).is_symmetric()
+    expect not hexagon.with_bite(corner, 2, 4).is_symmetric()
+  }
+
+  expect Corner.all.all(corner => hexagon.with_bite(corner, 0, 5).is_symmetric())
+}
+
 test "a bite stops at the corner, and at the middle of a side" {
   expect Outline.hexagon(9).with_bite(:top, -3, 70).bite(:top) == Bite { before: 0, after: 4 }
 }

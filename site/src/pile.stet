@@ -350,6 +350,48 @@ pub proof fn only_pins_in_the_way_refuse(pile: Pile, outline: Outline) {
   claim pile.pins_allow(outline) == every stack: Stack { not pile.is_in_way_of(stack, outline) }
 }
 
+// Whether the halves match, and no stack has changed on the left or on the middle line.
+pub spec fn has_mirrored(before: Pile, after: Pile) -> Bool {
+  after.outline == before.outline and every x: Place, y: Place {
+    after.height(Stack { x, y }) == after.height(Stack { x: y, y: x })
+      and (x > y or after.height(Stack { x, y }) == before.height(Stack { x, y }))
+  }
+}
+
+// Whether each pinned stack on the right is as tall as its twin already.
+pub spec fn Pile.pins_allow_mirror(self) -> Bool {
+  every x: Place, y: Place {
+    if x > y and @is_pinned(Stack { x, y }) {
+      @height(Stack { x, y }) == @height(Stack { x: y, y: x })
+    }
+  }
+}
+
+// Gives each stack on the right its twin's height, unless that would change a pinned one.
+pub fn Pile.mirror(edit self) -> Bool {
+  proved require @outline.is_symmetric()
+  spec before = old self
+  claim result == before.pins_allow_mirror()
+  claim if result { has_mirrored(before, self) } else { identical(self, before) }
+  claim keeps_pins(before, self)
+
+  for at in 0..stack_count {
+    if @is_in_way_of_mirror(stack_at(at)) { return false }
+  }
+
+  heights = List<Height>.filled_by(stack_count, at => @mirrored_height(stack_at(at)))
+  self = Pile { outline: @outline, cubes: heights.sum(), heights, pins: @pins }
+  true
+}
+
+fn Pile.mirrored_height(self, stack: Stack) -> Height {
+  @height(if stack.x > stack.y { stack.twin() } else { stack })
+}
+
+pub fn Pile.is_in_way_of_mirror(self, stack: Stack) -> Bool {
+  @is_pinned(stack) and @mirrored_height(stack) != @height(stack)
+}
+
 // A new cube has to lean on the two stacks behind it, or on the walls.
 pub inline fn Pile.has_room_on(self, stack: Stack) -> Bool {
   claim result == (not @is_pinned(stack) and @allows(changed(@heights, stack, 1)))

@@ -83,6 +83,32 @@ test "a pin refuses the bite that would change its stack, and no other" {
   expect pile.cubes == 31
 }
 
+// (1, 2) is on the left, and (3, 0) is on the right.
+pub fn lopsided_pile() -> Pile {
+  var pile = small_pile()
+  expect pile.add(Stack { x: 1, y: 2 }) and pile.add(Stack { x: 3, y: 0 })
+  expect pile.add(Stack { x: 2, y: 2 })
+  expect rows(pile) == ["4 4 3 2", "4 3 3 1", "3 2 2 0", "3 1 0 0"]
+  pile
+}
+
+test "mirroring raises and lowers the stacks on the right to their twins' heights" {
+  var pile = lopsided_pile()
+  expect pile.outline.is_symmetric() and pile.mirror()
+  expect rows(pile) == ["4 4 3 2", "4 3 3 1", "3 3 2 0", "2 1 0 0"] and pile.cubes == 35
+}
+
+test "a pin refuses a mirroring only if its own stack would change, and isn't copied" {
+  (x, y) = (each(0..4), each(0..4))
+  var pile = lopsided_pile()
+  pile.set_pin(Stack { x, y }, true)
+  before = copy pile
+  is_in_way = (x, y) == (2, 1) or (x, y) == (3, 0)
+  expect pile.outline.is_symmetric() and pile.mirror() != is_in_way
+  expect (pile == before) == is_in_way
+  expect pile.is_pinned(Stack { x, y }) and pile.pin_count() == 1
+}
+
 fn unpinned(heights: [List<Int>]) -> List<Row> {
   heights.map(row => Row { heights: row, pins: List.filled(row.size, false) })
 }

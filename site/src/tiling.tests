@@ -47,3 +47,19 @@ test "a bite takes away tiles of the one kind that freezes in its corner" {
     :lower_right | :upper_left => [58, 64, 64]
   }
 }
+
+// Random bites would seldom match, so these are made to, and then one of them is changed.
+test "an outline is called symmetric just when its pavement is" (seed: u32) {
+  var dice = Dice(seed), outline = Outline.hexagon(5)
+  for k in 0..4 {
+    (before, after) = (dice.below(3), dice.below(3))
+    outline = outline
+      .with_bite(Corner.all[k], before, after)
+      .with_bite(Corner.all[(6 - k) % 6], after, if k % 3 == 0 { after } else { before })
+  }
+
+  outline = outline.with_bite(Corner.all[dice.below(6)], dice.below(3), dice.below(3))
+  expect outline.is_symmetric() == paved_triangles(outline).all(one => {
+    is_paved(outline, Triangle { u: one.v, v: one.u, points_right: not one.points_right })
+  })
+}
