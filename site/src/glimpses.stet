@@ -18,6 +18,12 @@ pub fn Glimpses.new(pile: Pile) -> Glimpses {
   Glimpses { older: pile, previous: pile, latest: pile }
 }
 
+// The picture jumps to this pile, without passing through the earlier glimpses.
+pub fn Glimpses.skip_to(edit self, pile: Pile) {
+  (@older, @previous, @latest) = (pile, pile, pile)
+  @count += 1
+}
+
 // Returns true if it was time for another glimpse.
 pub fn Glimpses.step(edit self, pile: Pile, seconds: F32) -> ignorable Bool {
   @progress += seconds / seconds_apart

@@ -392,6 +392,10 @@ pub fn Pile.is_in_way_of_mirror(self, stack: Stack) -> Bool {
   @is_pinned(stack) and @mirrored_height(stack) != @height(stack)
 }
 
+pub proof fn only_pins_in_the_way_refuse_a_mirror(pile: Pile) {
+  claim pile.pins_allow_mirror() == every stack: Stack { not pile.is_in_way_of_mirror(stack) }
+}
+
 // A new cube has to lean on the two stacks behind it, or on the walls.
 pub inline fn Pile.has_room_on(self, stack: Stack) -> Bool {
   claim result == (not @is_pinned(stack) and @allows(changed(@heights, stack, 1)))

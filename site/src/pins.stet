@@ -85,11 +85,22 @@ fn pin_on(pile: Pile, stack: Stack) -> Pin {
   Pin { foot: top_of(stack, pile.height(stack)), size: pin_size(pile) }
 }
 
-// The pins that are drawn. Those that are in the way of a refused outline are marked.
-pub fn pins_of(pile: Pile, refused: Outline?) -> List<Pin> {
+// An edit that pins can refuse. A mirroring has the pile as it stood then, since the shuffle goes
+// on changing the twins of the pinned stacks.
+pub type Request = reshape(Outline) | mirror(Pile)
+
+fn Request.is_blocked_by(self, pile: Pile, stack: Stack) -> Bool {
+  match self {
+    :reshape(outline) => pile.is_in_way_of(stack, outline)
+    :mirror(then) => then.is_in_way_of_mirror(stack)
+  }
+}
+
+// The pins that are drawn. Those that are in the way of a refused request are marked.
+pub fn pins_of(pile: Pile, refused: Request?) -> List<Pin> {
   pinned_in_view(pile).map(stack => Pin {
     ..pin_on(pile, stack),
-    is_marked: refused is some(outline) and pile.is_in_way_of(stack, outline),
+    is_marked: refused is some(request) and request.is_blocked_by(pile, stack),
   })
 }
 
@@ -97,6 +108,12 @@ pub fn pins_of(pile: Pile, refused: Outline?) -> List<Pin> {
 // the front quarter. No outline changes those, so every pin that has to be marked is drawn.
 pub proof fn pins_in_the_way_are_in_view(pile: Pile, stack: Stack, goal: Outline) {
   require goal.side == pile.outline.side and pile.is_in_way_of(stack, goal)
+  claim pile.outline.has(stack) and is_paved(pile.outline, half_of_top(pile, stack))
+}
+
+// Nor does mirroring, since the same bite holds their twins.
+pub proof fn pins_that_refuse_a_mirror_are_in_view(pile: Pile, stack: Stack) {
+  require pile.outline.is_symmetric() and pile.is_in_way_of_mirror(stack)
   claim pile.outline.has(stack) and is_paved(pile.outline, half_of_top(pile, stack))
 }
 

@@ -8,9 +8,10 @@ import ./glimpses { Glimpses }
 import ./outline { Corner, Outline, Stack }
 import ./pace { Pace }
 import ./pile {
-  Pile, has_only_pinned, is_fitted_toward, keeps_cubes, keeps_pinned_heights, keeps_pins,
+  Pile, has_mirrored, has_only_pinned, is_fitted_toward, keeps_cubes, keeps_pinned_heights,
+  keeps_pins,
 }
-import ./pins { pin_near, stack_near }
+import ./pins { Request, pin_near, stack_near }
 import ./plane { top_of }
 import ./pouring { Flow, flow_near, has_only_flowed, is_blocked }
 import ./shuffle { shake, shuffle }
@@ -28,9 +29,10 @@ pub table Refusal | message: Str {
   full            | "No stack has room for another cube."
   empty           | "No stack has a cube to spare."
   pinned          | "A pinned stack is in the way."
+  lopsided        | "This outline isn't the same on both sides."
 }
 
-// `refused` is an outline that was lately asked for, and the pins in its way are marked.
+// `refused` is an edit that was lately asked for, and the pins in its way are marked.
 // `unseen_sweeps` counts the shuffling since the last glimpse.
 pub type World {
   pub readonly pace: Pace,
@@ -40,7 +42,7 @@ pub type World {
   pub readonly flights: List<Flight> = [],
   pub readonly time: F32 = 0,
   pub readonly moves: Int = 0,
-  pub readonly refused: Outline? = none,
+  pub readonly refused: Request? = none,
   shaking_left: F32 = 0,
   owed_tries: F32 = 0,
   owed_steps: F32 = 0,
@@ -53,7 +55,7 @@ pub type World {
   claim every method {
     if (old @pile).has_pins_only_in_room() { @pile.has_pins_only_in_room() }
   }
-  claim every method except [flow, reshape, glide] { @pile.cubes == old @pile.cubes }
+  claim every method except [flow, reshape, glide, mirror] { @pile.cubes == old @pile.cubes }
   claim every method except [reshape, glide] { @pile.outline == old @pile.outline }
 
   // A shake begins only when it's asked for, or with an edit at a boil.
@@ -64,7 +66,9 @@ pub type World {
     if @is_shaking() { old @is_shaking() }
   }
   claim every method except [set_pace] { @pace == old @pace }
-  claim every method except [reshape, glide, refuse, clear_marks] { @refused == old @refused }
+  claim every method except [reshape, glide, mirror, refuse, clear_marks] {
+    @refused == old @refused
+  }
 
 pub fn World.new(outline: Outline, pace: Pace, seed: u32) -> World {
   claim result.pile.outline == outline and every stack: Stack { not result.pile.is_pinned(stack) }
@@ -203,7 +207,7 @@ pub fn World.reshape(edit self, goal: Outline, most_steps: Size) -> Refusal? {
   require goal.side == @pile.outline.side
   spec before = old @pile
   claim has_reshaped(before, @pile, goal, result)
-  claim @refused == if result is none { old @refused } else { some(goal) }
+  claim @refused == if result is none { old @refused } else { some(:reshape(goal)) }
 
   // Unless it's refused, it takes every step that it may, and a side's worth is always enough.
   claim if result is none {
@@ -219,7 +223,7 @@ pub fn World.reshape(edit self, goal: Outline, most_steps: Size) -> Refusal? {
     invariant @pile.outline.steps_to(goal) == before.outline.steps_to(goal) - step
 
     if @pile.outline == goal { break }
-    if not @pile.reshape(@pile.outline.step_toward(goal)) { return @refuse(goal) }
+    if not @pile.reshape(@pile.outline.step_toward(goal)) { return @refuse(:reshape(goal)) }
     @jolt()
   }
 
@@ -232,18 +236,41 @@ pub fn World.glide(edit self, goal: Outline, seconds: F32) -> Refusal? {
   require goal.side == @pile.outline.side
   claim has_reshaped(old @pile, @pile, goal, result)
   claim (result is none) == (old @pile).pins_allow(goal)
-  claim @refused == if result is none { old @refused } else { some(goal) }
+  claim @refused == if result is none { old @refused } else { some(:reshape(goal)) }
   claim if result is not none {
     identical(@pile, old @pile) and identical(@shaking_left, old @shaking_left)
   }
 
-  if not @pile.can_reshape(goal) { return @refuse(goal) }
+  if not @pile.can_reshape(goal) { return @refuse(:reshape(goal)) }
   @owed_steps += F32(goal.side) / 2 * seconds
   @reshape(goal, take_whole(edit @owed_steps))
 }
 
-fn World.refuse(edit self, goal: Outline) -> Refusal {
-  @refused = goal
+// Makes the right half the mirror image of the left, and shows that at once.
+pub fn World.mirror(edit self) -> Refusal? {
+  spec before = old @pile
+  claim @moves == old @moves
+  claim match result {
+    none => before.outline.is_symmetric()
+      and before.pins_allow_mirror()
+      and has_mirrored(before, @pile)
+      and @refused == old @refused
+    some(:lopsided) => not before.outline.is_symmetric() and identical(self, old self)
+    some(:pinned) => before.outline.is_symmetric()
+      and not before.pins_allow_mirror()
+      and identical(self, World { ..old self, refused: some(:mirror(before)) })
+    else => false
+  }
+
+  if not @pile.outline.is_symmetric() { return :lopsided }
+  if not @pile.mirror() { return @refuse(:mirror(@pile)) }
+  @glimpses.skip_to(@pile)
+  @flights.clear()
+  none
+}
+
+fn World.refuse(edit self, take request: Request) -> Refusal {
+  @refused = request
   :pinned
 }
 

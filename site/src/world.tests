@@ -1,3 +1,5 @@
+import ./pile { lopsided_pile }
+import ./pins { pins_of }
 import ./shapes { Shape }
 
 fn World.run(edit self, seconds: Int) {
@@ -66,4 +68,41 @@ test "a stream flows for as long as it can, and then says why it stopped" {
 
   pin(edit world, Stack { x: 0, y: 1 })
   expect world.flow(:scoop, Vec2.zero(), 64) == :empty and world.pile.cubes == 8
+}
+
+test "a mirroring is in the picture at once, with no cube left in the air" {
+  var world = World.of(lopsided_pile(), :still, 1)
+  expect world.flow(:pour, Vec2.zero(), 1) is none
+  (before, count) = (copy world.pile, world.glimpses.count)
+  expect world.mirror() is none and world.pile != before
+  glimpses = world.glimpses
+  expect [glimpses.older, glimpses.previous, glimpses.latest].all(seen => seen == world.pile)
+  expect glimpses.count != count and world.flights.is_empty()
+}
+
+test "a lopsided outline refuses a mirroring before any pin does, and marks none" {
+  var world = World(Shape.pinwheel.outline(12), :boil, 1)
+  pin(edit world, Stack { x: 5, y: 2 })
+  before = copy world.pile
+  expect before.is_in_way_of_mirror(Stack { x: 5, y: 2 })
+  expect world.mirror() == :lopsided and world.pile == before and world.refused is none
+}
+
+test "the pins that refused a mirroring stay marked as the shuffle goes on, and no others are" {
+  var world = World.of(lopsided_pile(), :boil, 1)
+  for stack in [Stack { x: 2, y: 0 }, Stack { x: 3, y: 0 }] { pin(edit world, stack) }
+  expect world.mirror() == :pinned
+  var in_way_since = Set<(Bool, Bool)>()
+  for _ in 0..180 {
+    world.step(1.0 / 60.0)
+    expect pins_of(world.pile, world.refused).map(shown => shown.is_marked) == [false, true]
+    in_way_since.add(
+      (
+        world.pile.is_in_way_of_mirror(Stack { x: 2, y: 0 }),
+        world.pile.is_in_way_of_mirror(Stack { x: 3, y: 0 }),
+      )
+    )
+  }
+
+  expect in_way_since.size > 1
 }
