@@ -22,6 +22,7 @@ table Order  | keys: Str     | label: Str {
   next_shape | "o"           | "Next outline"
   pause      | "p"           | "Pause or boil"
   shake      | "s"           | "Shake"
+  mirror     | "m"           | "Mirror the left half onto the right"
   next_look  | "l"           | "Next look"
   next_theme | "c"           | "Next colors"
   boundary   | "b"           | "Show or hide the boundary"
@@ -51,6 +52,7 @@ pub fn hear(key: KeyEvent) {
     :next_shape => session.set_shape(next_shape())
     :pause => session.set_pace(if session.world.pace == :still { :boil } else { :still })
     :shake => session.shake()
+    :mirror => if not key.repeat { session.mirror() }
     :next_look => session.set_look(after(session.display.look, Look.all))
     :next_theme => session.set_theme(after(session.display.theme, Theme.all))
     :boundary => session.toggle_boundary()

@@ -12,7 +12,7 @@ fn pieces(text: Str, start: Str, end: Str) -> List<Text> {
 
 fn fill_of(tag: Str) -> Text { pieces(tag, `fill="`, `"`)[0] }
 
-fn key_of(svg: Str) -> List<Text> {
+pub fn key_of(svg: Str) -> List<Text> {
   pieces(svg, "<text", "</text>").map(tag => Text(tag.cut('>').1 else ""))
 }
 

@@ -24,7 +24,7 @@ dl { display: grid; grid-template-columns: 1.15fr 0.9fr 1fr; margin: 0; padding:
 dd { margin: 0; font-size: 1.25rem; font-variant-numeric: tabular-nums; }
 
 section { display: grid; gap: 0.3rem; }
-section header { display: flex; align-items: center; justify-content: space-between; height: 1.25rem; }
+section header { display: flex; align-items: center; justify-content: space-between; gap: 1rem; height: 1.25rem; }
 
 button.link { display: inline-flex; align-items: center; gap: 0.3rem; font-size: 0.82rem; color: var(--brass); text-decoration: none; }
 button.link:hover, button.link.busy { color: white; }

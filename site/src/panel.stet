@@ -168,6 +168,13 @@ view Keepsakes() {
   <section>
     <header>
       <h2>"Pattern"</h2>
+      <button
+        class="link end"
+        data-tip="Make the right half match the left"
+        on.click={session.mirror()}
+      >
+        <Icon name={icons.flip_vertical_2}/>"Mirror"
+      </button>
       <button class="link" on.click={open_gallery()}>
         <Icon name={icons.layout_grid}/>"Album"
       </button>

@@ -84,12 +84,15 @@ pub fn begin_with(opened: Pattern) {
 }
 
 fn replace_world(take fresh: World) {
-  replaced = pattern()
-  if not album.has(replaced) { @recent.add(replaced) }
+  remember(pattern())
   @world = fresh
   @hand.leave()
   (@holder, @cursor, @goal) = (none, none, none)
   @starts += 1
+}
+
+fn remember(replaced: Pattern) {
+  if not album.has(replaced) { @recent.add(replaced) }
 }
 
 fn take_over() { (@tour, @seconds_to_tour) = (none, none) }
@@ -127,6 +130,18 @@ pub fn flow_handful(flow: Flow) {
 pub fn shake() {
   @seconds_to_tour = none
   @world.start_shaking()
+}
+
+// A refusal disturbs nothing. Otherwise all that could spoil the result is stopped.
+pub fn mirror() {
+  before = pattern()
+  refusal = @world.mirror()
+  report(refusal)
+  if refusal is not none { return }
+  if @world.pile != before.pile { remember(before) }
+  set_pace(:still)
+  let_go()
+  @goal = none
 }
 
 pub fn unpin_all() { @world.unpin_all() }
