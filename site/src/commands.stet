@@ -90,6 +90,11 @@ pub view Help() {
       <p>
         "The white thread parts the tiles that have moved lately from those that haven't, and the fine rings show where it has been. At a boil, an edit also shakes the pile. Choose a gentler pace to sculpt it."
       </p>
+      <h3>"Making both sides match"</h3>
+      <p>
+        <b>"Mirror"</b>
+        " makes the right half the mirror image of the left, and goes to Still. Once you shuffle again, the halves go their own ways. It's refused if the outline isn't the same on both sides, or if it would change a pinned stack."
+      </p>
       <h3>"Keeping a pattern"</h3>
       <p>
         "A pattern is the pavement as it stands, with its pins, look and colors. "
@@ -101,7 +106,7 @@ pub view Help() {
       <p>
         "Beside the album, "
         <b>"Recent"</b>
-        " has the last six patterns that you left without keeping, by opening another or starting over. They last until a reload."
+        " has the last six patterns that you left without keeping, by opening another, starting over or mirroring. They last until a reload."
       </p>
       <p>
         <b>"Copy link"</b>

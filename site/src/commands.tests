@@ -21,11 +21,13 @@ test "keys go round the choices, and the panel follows them" {
   expect not tab.is_checked("Boundary")
 }
 
-test "the help explains the corners and the album, and lists the keys" {
+test "the help explains the corners, Mirror and the album, and lists the keys" {
   tab = open_tab("/")
   tab.click("Help")
   expect tab.has_text(role(:dialog), "Why do the corners freeze?")
   expect tab.has_text(role(:dialog), "Pour in a handful")
+  expect tab.has_text(role(:dialog), "Mirror makes the right half the mirror image of the left")
+  expect tab.has_text(role(:dialog), "Mirror the left half onto the right")
   for words in ["Keep the pattern", "Album", "Recent", "Copy link", "Save drawing"] {
     expect tab.has_text(role(:dialog), words)
   }

@@ -80,7 +80,7 @@ view Recent() {
     <header><h2>"Recent"</h2><p>"until a reload"</p></header>
     if session.recent.patterns.is_empty() {
       <p class="vacant">
-        "When you open a pattern or start over, the one that you leave waits here."
+        "When you open a pattern, start over or mirror, the one that you leave waits here."
       </p>
     }
     <ul>

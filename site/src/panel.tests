@@ -1,7 +1,7 @@
 import test_tabs { css, open_tab, wait }
 import ./album { cubes_in, open_from, tab_with_full_album }
 import ./pattern { heart_code, plain }
-import ./viewer { rests_at }
+import ./viewer { is_on, rests_at }
 
 with test_tabs
 
@@ -33,6 +33,15 @@ test "three messages at once are all in the window, and clear of the pavement an
       and box.x + box.width <= F64(width)
       and box.y + box.height <= F64(height)
   }
+}
+
+test "at 390 wide, Mirror fits beside Album, and can be pressed" {
+  set_time_limit(2m)
+  tab = open_tab("/#{heart_code}")
+  tab.resize(390, 800)
+  for button in ["Boil", "Mirror"] { tab.click(button) }
+  expect is_on(tab, "Still") and not tab.overflows_horizontally(css("html, aside, aside button"))
+  expect not tab.bounding_box("Mirror").overlaps(tab.bounding_box("Album"))
 }
 
 test "at 390 wide, a full album fits, and its last pattern and Recent can be reached" {
