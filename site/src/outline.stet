@@ -141,15 +141,24 @@ pub fn Outline.is_symmetric(self) -> Bool {
   }
 
   for x in 0..@side {
+    invariant every stack: Stack {
+      if stack.x < x { @treats_like_twin(stack) }
+    }
+
     for y in 0..@side {
-      stack = Stack { x, y }
-      if @least(stack) != @least(stack.twin()) or @most(stack) != @most(stack.twin()) {
-        return false
+      invariant every stack: Stack {
+        if stack.x == x and stack.y < y { @treats_like_twin(stack) }
       }
+
+      if not @treats_like_twin(Stack { x, y }) { return false }
     }
   }
 
   true
+}
+
+fn Outline.treats_like_twin(self, stack: Stack) -> Bool {
+  @least(stack) == @least(stack.twin()) and @most(stack) == @most(stack.twin())
 }
 
 // The nearest height to this one that the outline lets the stack have.
