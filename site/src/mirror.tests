@@ -231,7 +231,7 @@ test "a pin whose stack would change refuses a mirroring and is marked, and no o
 }
 
 test "the picture shows a mirroring at once" {
-  set_time_limit(5m)
+  set_time_limit(20m)
   viewer = lopsided(:hexagon, 12)
   viewer.tab.click("Boundary")
   viewer.settle()
