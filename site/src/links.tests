@@ -1,5 +1,6 @@
 import test_tabs { css, open_tab, wait }
-import ./pattern { code_without_stairs, heart, heart_code, scrambled }
+import ./album { cubes_in }
+import ./pattern { code_without_stairs, heart, heart_code, plain, scrambled }
 import ./viewer { Viewer, is_on, link_from, pattern_in, rests_at }
 
 with test_tabs
@@ -54,6 +55,30 @@ test "over a page that's open, a bad link changes nothing, and a good one opens 
 test "a link leaves out the address's query, however long that is" {
   tab = open_tab("/?from={"x".repeat(2000)}#{heart_code}")
   expect link_from(tab) == "/#{heart_code}"
+}
+
+test "a link that's pasted after arriving with a query leaves the work in Recent" {
+  tab = open_tab("/?from=mail")
+  for button in ["Still", "Start over with a side of 12"] { tab.click(button) }
+  for _ in 0..2 { tab.press("up") }
+  tab.click("Start over with a side of 12")
+  link = link_from(tab)
+  tab.press("up")
+  tab.visit(link)
+  expect rests_at(tab, plain(:hexagon, 12)) and cubes_in(tab, "recent") == [872, 880, 23_328]
+
+  tab.reload()
+  expect tab.texts(css("#cubes")) == ["23,328"] and cubes_in(tab, "recent").is_empty()
+}
+
+test "a link that has gained a query opens, and then so does the link without it" {
+  hexagon = plain(:hexagon, 12)
+  tab = open_tab("/?from={each("mail", `a\b`)}#{hexagon.code()}")
+  expect rests_at(tab, hexagon) and not tab.address().has('#')
+  link = link_from(tab)
+  tab.press("up")
+  tab.visit(link)
+  expect rests_at(tab, hexagon) and cubes_in(tab, "recent") == [872]
 }
 
 test "a pattern with a side that the page doesn't offer can be drawn and played with" {
