@@ -81,6 +81,22 @@ test "a link that has gained a query opens, and then so does the link without it
   expect rests_at(tab, hexagon) and cubes_in(tab, "recent") == [872]
 }
 
+// A browser loads the page afresh unless the link differs from its address only after the #.
+test "however the page was reached, pasting its own link keeps the work, time after time" {
+  path = each("/", "/index.html")
+  query = each("", "?", "?a=1&b=%2F&a=", `?//a\b?`, "?%E2%", "?{"x".repeat(2000)}")
+  tab = open_tab(path + query + each("", "#", "#nonsense", "#{heart_code}"))
+  for button in ["Start over with a side of 12", "Copy link"] { tab.click(button) }
+  link = (tab.copied() else "").cut_text("//").1 else panic("no link was copied")
+  var recent = cubes_in(tab, "recent")
+  for (key, cubes) in [("up", 872), ("down", 856)] {
+    tab.press(key)
+    tab.visit("/" + (link.cut('/').1 else panic("the link has no path")))
+    recent.insert(0, cubes)
+    expect tab.texts(css("#cubes")) == ["864"] and cubes_in(tab, "recent") == recent
+  }
+}
+
 test "a pattern with a side that the page doesn't offer can be drawn and played with" {
   set_time_limit(5m)
   pattern = scrambled(each(1, 47), 5)
