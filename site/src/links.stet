@@ -26,21 +26,28 @@ task open_link {
   restart on router.fragment()
 
   code = router.fragment()
-  if code.is_empty() { return }
+  if not code.is_empty() { open_code(code) }
+
+  // If a query stayed in the address, pasting a link would load the page afresh. If the code did,
+  // pasting the same link again would do nothing.
+  if safe_href(bare_address()) is some(bare) { router.replace(bare) }
+}
+
+fn open_code(code: Str) {
   match Pattern.read(code) {
     some(pattern) if router.arrival == :loaded => session.begin_with(pattern)
     some(pattern) => session.open(pattern)
     none => toasts.show("That link doesn't hold a pattern.")
   }
-
-  // If the code stayed in the address, pasting the same link again would do nothing.
-  if Href.on_this_site(router.url.cut('#').0) is some(bare) { router.replace(bare) }
 }
+
+// This has the origin, since by itself a path that begins with two slashes would name another site.
+fn bare_address() -> Text { window.origin + window.location.pathname }
 
 pub action copy_link() {
   restart if running
 
-  link = "{window.origin}{window.location.pathname}#{session.pattern().code()}"
+  link = "{bare_address()}#{session.pattern().code()}"
   if await Copier.write(link) is :copied {
     toasts.show("Link copied.", duration: 3s)
   } else {

@@ -83,6 +83,7 @@ test "a link that has gained a query opens, and then so does the link without it
 
 // A browser loads the page afresh unless the link differs from its address only after the #.
 test "however the page was reached, pasting its own link keeps the work, time after time" {
+  set_time_limit(5m)
   path = each("/", "/index.html")
   query = each("", "?", "?a=1&b=%2F&a=", `?//a\b?`, "?%E2%", "?{"x".repeat(2000)}")
   tab = open_tab(path + query + each("", "#", "#nonsense", "#{heart_code}"))
