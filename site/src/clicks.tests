@@ -1,4 +1,5 @@
-import test_tabs { BrowserTab, css, open_tab, wait }
+import test_tabs { BoundingBox, BrowserTab, css, open_tab, wait }
+import ./links { Copier, LockedClipboard }
 import ./pattern { plain }
 import ./viewer { Viewer, pattern_in, rests_at }
 
@@ -7,10 +8,11 @@ with test_tabs
 // A point of the window.
 data Spot { x: F64, y: F64 }
 
-fn middle_of(tab: BrowserTab, target: Str) -> Spot {
-  box = tab.bounding_box(target)
+fn middle(box: BoundingBox) -> Spot {
   Spot { x: box.x + box.width / 2.0, y: box.y + box.height / 2.0 }
 }
+
+fn middle_of(tab: BrowserTab, target: Str) -> Spot { middle(tab.bounding_box(target)) }
 
 // Clicks or taps whatever is at a spot.
 fn click_at(tab: BrowserTab, spot: Spot, by_finger: Bool, held: Duration = 0s) {
@@ -74,4 +76,39 @@ test "a slow double click on a card opens its pattern, and one on the pavement i
   viewer.point_at(5.5, 5.5, 7.0)
   tab.double_click(css("canvas"))
   expect viewer.figure("cubes") == 866
+}
+
+// The gap before the second press, and how long that's held. One is let go after a card's dialog
+// has faded, and one after clicks are heard again.
+const timings = [(0ms, 0ms), (350ms, 100ms), (500ms, 0ms), (500ms, 2s)]
+
+fn is_inside(spot: Spot, box: BoundingBox) -> Bool {
+  box.overlaps(BoundingBox { x: spot.x, y: spot.y, width: 1.0, height: 1.0 })
+}
+
+// Each card has the pattern that's on the pavement, so that no first click changes anything.
+test "wherever a click closes any dialog, a second one changes nothing that the page shows"
+    with Copier = LockedClipboard {} {
+  set_time_limit(10m)
+  (opener, by_finger) = (each("Album", "Help", "Copy link"), each(false, true))
+  tab = open_tab("/#{plain(:hexagon, 12).code()}")
+  tab.resize(1000, 700)
+  tab.click("Keep")
+  wait(6s)
+  behind = tab.bounding_boxes(css("aside button, aside label, canvas")).map(middle)
+  tab.click(opener)
+  dialog = tab.bounding_box(css("dialog"))
+  inside = tab.bounding_boxes(css("dialog .open, dialog .close, dialog footer button")).map(middle)
+  tab.press("escape")
+  before = tab.screen()
+  for k, spot in behind.filter(spot => not is_inside(spot, dialog))
+      + inside.flat_map(spot => [spot; 4]) {
+    (gap, held) = timings[k % 4]
+    tab.click(opener)
+    click_at(tab, spot, by_finger)
+    wait(gap)
+    click_at(tab, spot, by_finger, held: held)
+    wait(1s)
+    expect tab.screen() == before
+  }
 }

@@ -108,9 +108,9 @@ test "a pattern with a side that the page doesn't offer can be drawn and played 
   expect viewer.tab.count(css(".caption")) == 1
 }
 
-data LockedClipboard {}
+pub data LockedClipboard {}
 
-LockedClipboard is Copier {
+pub LockedClipboard is Copier {
   fn write(self, _text: Str) -> Copier.write { :refused }
 }
 
