@@ -10,23 +10,23 @@ with test_tabs
 pub fn cubes_in(tab: BrowserTab, shelf: Str) -> List<Int> {
   tab.click(role(:button, "Album"))
   counts = tab.texts(css("#{shelf} small"))
-  tab.click("Close")
+  tab.press("escape")
   counts.map(
     count => count.replace(",", "").replace(" cubes", "").to_int() else panic("not a count")
   )
 }
 
-// The first card's place is 1.
+// The first card's place is 1. A click that came any sooner could be the rest of a double click.
 pub fn open_from(tab: BrowserTab, shelf: Str, place: Int) {
   tab.click(role(:button, "Album"))
   tab.click(css("#{shelf} li:nth-child({place}) .open"))
-  wait(500ms)
+  wait(1s)
 }
 
 pub fn remove_at(tab: BrowserTab, place: Int) {
   tab.click(role(:button, "Album"))
   tab.click(css("#album li:nth-child({place}) .remove"))
-  tab.click("Close")
+  tab.press("escape")
 }
 
 test "a kept heart outlasts a reload, opens at rest, and isn't changed by playing on" {
@@ -193,7 +193,7 @@ test "a double click opens a pattern exactly, and removes only one" {
   (card, bin) = (css("#album li:nth-child(4) .open"), css("#album li:nth-child(4) .remove"))
   expect tab.bounding_box(card).x > tab.bounding_box(css(".stage")).x
   tab.double_click(card)
-  wait(500ms)
+  wait(1s)
   expect tab.texts(css("#cubes")) == ["1,024"]
 
   tab.click("Album")

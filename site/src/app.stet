@@ -7,6 +7,7 @@ import graphics
 import widgets/toasts
 import widgets/tooltips
 import ./album
+import ./clicks
 import ./commands { Help, hear }
 import ./cursor { CursorRing }
 import ./gallery { Gallery }
@@ -74,14 +75,14 @@ task play {
 }
 
 view Page() {
-  <main class="dark" on.keydown={hear(event)}>
+  <main class="dark" on.keydown={hear(event)} on.pointerdown={clicks.hear_press(event)} on.pointerup={clicks.hear_release(event)}>
     <Panel/>
     <div class="stage" class.on-handle={session.lit_corner is not none}>
       <canvas
         role="img"
         aria-label="A pavement of diamond tiles in three colors, with solid corners around a shuffled middle"
         on.mount={@screen = element}
-        on.pointerdown={session.press(event)}
+        on.pointerdown={if not clicks.is_second_press(event) { session.press(event) }}
         on.pointermove={session.point(event)}
         on.pointerup={session.release(event)}
         on.pointercancel={session.leave(event)}

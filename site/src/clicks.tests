@@ -1,7 +1,7 @@
-import test_tabs { BoundingBox, BrowserTab, css, open_tab, wait }
+import test_tabs { BoundingBox, BrowserTab, css, open_tab, role, wait }
 import ./links { Copier, LockedClipboard }
 import ./pattern { plain }
-import ./viewer { Viewer, pattern_in, rests_at }
+import ./viewer { Viewer, is_on, pattern_in, rests_at }
 
 with test_tabs
 
@@ -13,6 +13,14 @@ fn middle(box: BoundingBox) -> Spot {
 }
 
 fn middle_of(tab: BrowserTab, target: Str) -> Spot { middle(tab.bounding_box(target)) }
+
+// Help has to be scrolled to its Close. Without the wait, Stet would drop a tap that's where the
+// button was, as the rest of a double click on that.
+fn open_dialog(tab: BrowserTab, button: Str) {
+  tab.click(button)
+  tab.hover("Close")
+  wait(600ms)
+}
 
 // Clicks or taps whatever is at a spot.
 fn click_at(tab: BrowserTab, spot: Spot, by_finger: Bool, held: Duration = 0s) {
@@ -54,7 +62,9 @@ test "a double click that closes the album or Help leaves the mirrored hexagon a
       ("Album", some(over_pavement)),
       ("Album", some(over_24)),
     ] {
-      tab.click(dialog)
+      // "Link copied." would lie over the 24.
+      wait(3s)
+      open_dialog(tab, dialog)
       double_click_at(tab, outside else middle_of(tab, "Close"), gap, by_finger)
       expect tab.count(css("dialog")) == 0 and pattern_in(tab) == mirrored
     }
@@ -78,12 +88,17 @@ test "a slow double click on a card opens its pattern, and one on the pavement i
   expect viewer.figure("cubes") == 866
 }
 
-// The gap before the second press, and how long that's held. One is let go after a card's dialog
-// has faded, and one after clicks are heard again.
+// The gap before the second press, and how long that's held. The last outlasts the page's wait.
 const timings = [(0ms, 0ms), (350ms, 100ms), (500ms, 0ms), (500ms, 2s)]
 
 fn is_inside(spot: Spot, box: BoundingBox) -> Bool {
   box.overlaps(BoundingBox { x: spot.x, y: spot.y, width: 1.0, height: 1.0 })
+}
+
+// All that the page shows, but for a tooltip, which comes last and which a tap may leave behind.
+fn shown_by(tab: BrowserTab) -> Text {
+  (screen, tips) = (tab.screen(), tab.texts(role(:tooltip)))
+  screen.strip_suffix("\n{tips.join("")}") else screen
 }
 
 // Each card has the pattern that's on the pavement, so that no first click changes anything.
@@ -96,19 +111,37 @@ test "wherever a click closes any dialog, a second one changes nothing that the 
   tab.click("Keep")
   wait(6s)
   behind = tab.bounding_boxes(css("aside button, aside label, canvas")).map(middle)
-  tab.click(opener)
+  open_dialog(tab, opener)
   dialog = tab.bounding_box(css("dialog"))
   inside = tab.bounding_boxes(css("dialog .open, dialog .close, dialog footer button")).map(middle)
   tab.press("escape")
-  before = tab.screen()
+  before = shown_by(tab)
   for k, spot in behind.filter(spot => not is_inside(spot, dialog))
       + inside.flat_map(spot => [spot; 4]) {
     (gap, held) = timings[k % 4]
-    tab.click(opener)
+    open_dialog(tab, opener)
     click_at(tab, spot, by_finger)
     wait(gap)
     click_at(tab, spot, by_finger, held: held)
     wait(1s)
-    expect tab.screen() == before
+    expect shown_by(tab) == before and tab.is_focused(opener)
   }
+}
+
+test "only a click that closes a dialog makes the page wait, and the keys never have to" {
+  tab = open_tab("/")
+  for target in ["Album", css("#recent h2")] { tab.click(target) }
+  tab.press("escape")
+  tab.click("Scoop")
+  expect is_on(tab, "Scoop")
+
+  tab.click("Album")
+  tab.press_in("Close", "enter")
+  tab.click("Pin")
+  expect is_on(tab, "Pin")
+
+  for button in ["Album", "Close", "Scoop"] { tab.click(button) }
+  expect is_on(tab, "Pin")
+  tab.press_in("Pour", "enter")
+  expect is_on(tab, "Pour")
 }

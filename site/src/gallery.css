@@ -1,6 +1,4 @@
 .gallery { width: 58rem; }
-.gallery.fading, .gallery.fading::backdrop { opacity: 0; transition: opacity 0.35s; }
-.fading .shelves { pointer-events: none; }
 .close { position: absolute; inset: 1rem 1rem auto auto; color: var(--brass); }
 
 .shelves { display: grid; grid-template-columns: 1fr 13.6rem; gap: 1.1rem; }

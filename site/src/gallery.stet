@@ -7,38 +7,31 @@ import ./miniature { Miniature }
 import ./pattern { Pattern }
 import ./session
 
-type Presence = shut | shown | fading
-
-var presence = Presence.shut
+var is_open = false
 
 pub fn open_gallery() {
   album.refresh()
-  @presence = :shown
+  @is_open = true
 }
 
-// Whether a pattern is opened from here or by a link, the dialog would hide it. It fades for long
-// enough to keep the rest of a double click off the pavement.
+// Whether a pattern is opened from here or by a link, the dialog would hide it.
 task make_way {
   restart on session.starts
 
-  if @presence == :shut { return }
-  @presence = :fading
-  await sleep(400ms)
-  if @presence == :fading { @presence = :shut }
+  @is_open = false
 }
 
 // By the second click of a double click, another card may have moved under the pointer.
 fn is_first_click(event: PointerEvent) -> Bool { event.click_count <= 1 }
 
 pub view Gallery() {
-  if @presence != :shut {
+  if @is_open {
     <dialog.Dialog
       class="gallery"
-      class.fading={@presence == :fading}
       aria-label="Your patterns"
-      on.close={@presence = :shut}
+      on.close={@is_open = false}
     >
-      <button class="ghost icon close" aria-label="Close" on.click={@presence = :shut}>
+      <button class="ghost icon close" aria-label="Close" on.click={@is_open = false}>
         <Icon name={icons.x}/>
       </button>
       <div class="shelves"><Album/><Recent/></div>

@@ -2,6 +2,7 @@
 import browser
 import icons { Icon }
 import ./album
+import ./clicks
 import ./commands { open_help }
 import ./drawing { drawing_of }
 import ./gallery { open_gallery }
@@ -14,7 +15,7 @@ import ./session
 import ./shapes { Shape }
 
 pub view Panel() {
-  <aside>
+  <aside on.mount={clicks.shield(element)}>
     <header>
       <h1>"The Frozen Corners"</h1>
       <p>

@@ -54,6 +54,7 @@ test "at 390 wide, a full album fits, and its last pattern and Recent can be rea
   expect box.x >= 0.0 and box.x + box.width <= 390.0
   expect not tab.overflows_horizontally(css("html, aside, dialog, dialog li"))
   tab.click("Close")
+  wait(1s)
   open_from(tab, "album", 24)
   expect rests_at(tab, plain(:hexagon, 12)) and cubes_in(tab, "recent") == [1056]
   open_from(tab, "recent", 1)
