@@ -7,7 +7,7 @@ import ./handles { handle_of }
 import ./outline { Stack }
 import ./pins { pins_of }
 import ./plane { row_gap }
-import ./viewer { Viewer }
+import ./viewer { Viewer, pattern_in }
 
 type Gesture = press(Tool, i8, i8) | move(i8, i8) | release | pause
 
@@ -122,6 +122,58 @@ test "a tap pours one cube, and holding pours a stream, all of which are in the 
   viewer.settle()
   expect 910 < viewer.figure("cubes") < 950
   expect viewer.count_cubes() == viewer.figure("cubes")
+}
+
+test "holding on the bare background or in a bite changes nothing, but a click by the rim does"
+    with test_tabs {
+  set_time_limit(5m)
+  viewer = Viewer.fresh(36)
+  (tab, canvas) = (viewer.tab, viewer.tab.bounding_box(css("canvas")))
+  for tool in ["Pour", "Scoop"] {
+    tab.click(tool)
+    tab.point_at(css("canvas"), canvas.width - 2.0, canvas.height - 2.0)
+    tab.pointer_down()
+    wait(1s)
+    tab.pointer_up()
+    expect viewer.figure("cubes") == 23_328
+  }
+
+  viewer.reach("Heart")
+  heart = pattern_in(tab)
+  for tool in ["Pour", "Scoop"] {
+    tab.click(tool)
+    viewer.hold_at(9.0, 9.0, 36.0, 1s)
+    expect viewer.figure("cubes") == 24_297 and pattern_in(tab) == heart
+  }
+
+  tab.click("Start over with a side of 12")
+  for (tool, cubes) in [("Pour", 865), ("Scoop", 864)] {
+    tab.click(tool)
+    Viewer { tab, side: 12 }.hold_at(6.5, 0.5, 11.0, 0s)
+    expect viewer.figure("cubes") == cubes
+  }
+}
+
+test "a press outside, by the mouse or the keys, ends the tour and starts no shake or stream"
+    with test_tabs {
+  set_time_limit(5m)
+  viewer = Viewer.small()
+  tab = viewer.tab
+  tab.click("Tour")
+  if each(false, true) {
+    for _ in 0..12 { tab.press("shift+left") }
+    for _ in 0..24 { tab.press("shift+up") }
+    for key in ["x", "g"] { tab.press(key) }
+    for _ in 0..24 { tab.press("shift+down") }
+  } else {
+    viewer.point_at(-7.0, 7.0, 0.0)
+    tab.pointer_down()
+    viewer.point_at(0.0, 0.0, 0.0)
+  }
+
+  wait(1s)
+  expect viewer.figure("cubes") == 864 and tab.count(css(".busy")) == 0
+  expect not tab.is_checked("Tour")
 }
 
 // Whether there's anything bright in a patch of the dark, to the left of the pavement.
