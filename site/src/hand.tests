@@ -3,10 +3,11 @@ import shading { direction, vec2 }
 import test_tabs { css, wait }
 import ./cursor { Cursor }
 import ./dice { Dice }
-import ./handles { handle_of }
+import ./handles { corners_around, handle_of }
 import ./outline { Stack }
 import ./pins { pins_of }
-import ./plane { row_gap }
+import ./plane { place_of, row_gap }
+import ./tiling { Triangle, is_paved }
 import ./viewer { Viewer, pattern_in }
 
 type Gesture = press(Tool, i8, i8) | move(i8, i8) | release | pause
@@ -67,6 +68,60 @@ test "around any knob, a press means the pin or the knob that's seen there, and 
     place = around(knob, reach * 1.2, edit dice)
     _ = hand.move_to(edit world, place)
     hand.release()
+  }
+}
+
+// How far a place is from the edges of the paved triangles, or 2 if none is nearer than that.
+fn gap_to_tiles(outline: Outline, place: Vec2) -> F32 {
+  var least: F32 = 2
+  for u in -outline.side..outline.side {
+    for v in -outline.side..outline.side {
+      point = vec2(F32(u), F32(v))
+      if (place_of(point) - place).length() > 3 { continue }
+      for (points_right, third) in [(true, vec2(1, 0)), (false, vec2(0, 1))] {
+        if not is_paved(outline, Triangle { u, v, points_right }) { continue }
+        for step in 0..=20 {
+          share = F32(step) / 20
+          for offset in [vec2(share, share), third * share, third + (1 - third) * share] {
+            least = min(least, (place_of(point + offset) - place).length())
+          }
+        }
+      }
+    }
+  }
+
+  least
+}
+
+// The presses crowd round the outline's points. Bites are often as wide as they can be, since two
+// that meet make the sharpest point.
+test "a press pours or scoops just if it's within a tile of the pavement, wherever it then goes" (
+  seed: u32,
+) {
+  set_time_limit(3m)
+  var dice = Dice(seed)
+  side = 4 + 2 * dice.below(11)
+  var outline = Outline.hexagon(side)
+  for corner in Corner.all {
+    outline = outline.with_bite(corner, dice.below(side), dice.below(side))
+  }
+
+  (start, points) = (World(outline, :boil, seed), corners_around(outline))
+  for k in 0..8 {
+    var world = copy start, hand = Hand()
+    place = around(points[dice.below(points.size)], if k == 0 { 40 } else { 2 }, edit dice)
+    (tool, gap) = (Tool.all[dice.below(2)], gap_to_tiles(outline, place))
+    refusal = hand.press(edit world, place, tool)
+    if hand.corner(world.pile, tool) is not none { continue }
+    if gap < 0.99 {
+      expect (world.pile.cubes - start.pile.cubes).abs() == 1 or refusal is not none
+    }
+
+    if gap < 1.01 { continue }
+
+    _ = hand.move_to(edit world, Vec2.zero())
+    _ = hand.hold(edit world, 2)
+    expect world.pile == start.pile and not world.is_shaking() and refusal is none
   }
 }
 
