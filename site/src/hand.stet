@@ -1,9 +1,10 @@
 // What the viewer's pointer does to the world.
 import shading { Vec2, mix, saturate }
-import ./handles { corner_near, dragged, handle_of }
+import ./handles { corner_near, corners_around, dragged, handle_of }
 import ./outline { Corner, Outline, longest_side }
 import ./pile { Pile, has_only_pinned, keeps_pinned_heights, keeps_pins }
 import ./pins { pin_at, pin_drawn_at }
+import ./plane { Rim }
 import ./pouring { Flow, has_only_flowed }
 import ./world { Refusal, World, take_whole }
 
@@ -13,12 +14,13 @@ pub table Tool | label: Str | hint: Str {
   pin          | "Pin"      | "Click or drag to pin stacks, and again to unpin."
 }
 
-type Grip = open | flowing(Flow) | pinning(is_pinned: Bool) | dragging(Corner)
+// A press that missed the pavement holds nothing until it's let go, wherever it's dragged.
+type Grip = open | missed | flowing(Flow) | pinning(is_pinned: Bool) | dragging(Corner)
 
 // Whether a grip has done only its own job, and has left every pinned stack as it was.
 spec fn Grip.allows(self, before: Pile, after: Pile) -> Bool {
   keeps_pinned_heights(before, after) and match self {
-    :open => identical(after, before)
+    :open | :missed => identical(after, before)
     :flowing(flow) => has_only_flowed(before, after, flow)
     :pinning(is_pinned) => has_only_pinned(before, after, is_pinned)
     :dragging(corner) => keeps_pins(before, after) and every other: Corner {
@@ -54,10 +56,16 @@ pub fn Hand.press(edit self, edit world: World, place: Vec2, tool: Tool) -> Refu
   claim @grip.allows(old world.pile, world.pile)
   claim match @grip {
     :open => false
+    :missed => tool != :pin and not is_by_pavement(old world.pile.outline, place)
     :flowing(flow) => tool == if flow == :pour { :pour } else { :scoop }
     :pinning(_) => tool == :pin
     :dragging(corner) => identical(world.pile, old world.pile)
       and identical(@to_knob, handle_of(world.pile.outline, corner) - place)
+  }
+
+  // Away from the pavement, Pour and Scoop change nothing, and take hold of nothing but a knob.
+  claim if tool != :pin and not is_by_pavement(old world.pile.outline, place) {
+    identical(world, old world) and @grip is :missed | :dragging(_)
   }
 
   // The Pin tool pulls any pin that's drawn under it, even over a knob.
@@ -86,15 +94,35 @@ fn corner_at(pile: Pile, place: Vec2, tool: Tool) -> Corner? {
 fn grip_at(pile: Pile, place: Vec2, tool: Tool) -> Grip {
   if corner_at(pile, place, tool) is some(corner) { return :dragging(corner) }
   match tool {
+    :pin => :pinning(pin_at(pile, place) is none)
+    _ if not is_by_pavement(pile.outline, place) => :missed
     :pour => :flowing(:pour)
     :scoop => :flowing(:scoop)
-    :pin => :pinning(pin_at(pile, place) is none)
   }
+}
+
+// Whether a place is on the pavement, or at most a tile from it. The rim's depth alone would reach
+// twice that far beyond a sharp point. The cursor can be exactly a tile away, which still counts.
+fn is_by_pavement(outline: Outline, place: Vec2) -> Bool {
+  if Rim.of(outline).depth_at(place) >= 0 { return true }
+  points = corners_around(outline)
+  for at, from in points {
+    if distance_to_edge(place, from, points[(at + 1) % points.size]) < 1.001 { return true }
+  }
+
+  false
+}
+
+fn distance_to_edge(place: Vec2, from: Vec2, to: Vec2) -> F32 {
+  along = (to - from).normalize_or_zero()
+  nearest = from + along * (place - from).dot(along).clamp(0, (to - from).length())
+  (place - nearest).length()
 }
 
 pub fn Hand.move_to(edit self, edit world: World, place: Vec2) -> Refusal? {
   claim @grip == old @grip and @grip.allows(old world.pile, world.pile)
   claim if @grip is :flowing(_) { identical(world.pile, old world.pile) }
+  claim if @grip is :missed { identical(world, old world) }
 
   // A knob goes as far as the pointer has, unless the outline there would change a pinned stack.
   claim identical(@to_knob, old @to_knob)
@@ -128,7 +156,7 @@ pub fn Hand.leave(edit self) { self = Hand {} }
 // A stream starts as a trickle, and at its fullest would fill any room in forty seconds.
 pub fn Hand.hold(edit self, edit world: World, seconds: F32) -> Refusal? {
   claim @grip == old @grip and @grip.allows(old world.pile, world.pile)
-  claim if @grip is not :flowing(_) { identical(world.pile, old world.pile) }
+  claim if @grip is not :flowing(_) { identical(world, old world) }
 
   (:flowing(flow), some(place)) = (@grip, @place) else return none
   @held_seconds += seconds

@@ -236,11 +236,13 @@ fn has_cubes_beside(viewer: Viewer) -> Bool {
   List.filled_by(8, k => viewer.hue_at(-6.6, 6.6, 6.0 - F64(k) * 0.1)).any(hue => hue != :dark)
 }
 
-test "poured cubes are seen to fall, even from outside the pavement" with test_tabs {
+test "poured cubes are seen to fall, even once the stream is dragged off the pavement"
+    with test_tabs {
   set_time_limit(5m)
   viewer = Viewer.small()
-  viewer.point_at(-6.8, 6.8, 0.0)
+  viewer.point_at(0.0, 0.0, 0.0)
   viewer.tab.pointer_down()
+  viewer.point_at(-6.8, 6.8, 0.0)
   wait(1500ms)
   viewer.look()
   expect List
