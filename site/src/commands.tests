@@ -12,6 +12,22 @@ test "the arrow keys pour and scoop a handful" {
   expect tab.texts(css("#cubes")) == ["23,095"]
 }
 
+test "letting go of Shift before the arrow pours nothing, and an arrow that's held alone repeats" {
+  tab = open_tab("/")
+  for arrow in ["up", "down"] {
+    for key in ["shift", arrow] { tab.key_down(key) }
+    tab.key_up("shift")
+    for _ in 0..3 { tab.key_repeat(arrow) }
+    tab.key_up(arrow)
+    expect tab.texts(css("#cubes")) == ["23,328"]
+  }
+
+  tab.key_down("up")
+  expect tab.texts(css("#cubes")) == ["23,561"]
+  tab.key_repeat("up")
+  expect tab.texts(css("#cubes")) == ["23,794"]
+}
+
 test "keys go round the choices, and the panel follows them" {
   tab = open_tab("/")
   for key in ["h", "l", "l", "c", "c", "c", "c", "p", "b"] { tab.press(key) }
