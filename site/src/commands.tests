@@ -1,4 +1,6 @@
 import test_tabs { BrowserTab, css, open_tab, role, wait }
+import ./dice { Dice }
+import ./pattern { plain }
 import ./viewer { Viewer }
 
 with test_tabs
@@ -26,6 +28,35 @@ test "letting go of Shift before the arrow pours nothing, and an arrow that's he
   expect tab.texts(css("#cubes")) == ["23,561"]
   tab.key_repeat("up")
   expect tab.texts(css("#cubes")) == ["23,794"]
+}
+
+// Keys go down and come up in any order, and also while Help is open and keeps them from the page.
+test "an arrow pours or scoops just when it went down without Shift, and Shift isn't held" {
+  set_time_limit(5m)
+  tab = open_tab("/#{plain(:hexagon, 12).code()}")
+  var dice = Dice(u32(each(0..4))), cubes = 864, is_in_help = false
+
+  // For each key that's down, whether Shift was when it went down.
+  var held = Map<Text, Bool>()
+  for _ in 0..150 {
+    key = ["shift", "up", "down"][dice.below(3)]
+    if dice.below(if is_in_help { 4 } else { 12 }) == 0 {
+      if is_in_help { tab.press_in("Close", "enter") } else { tab.click("Help") }
+      is_in_help = not is_in_help
+    } else if held.has(key) and (key == "shift" or dice.below(3) == 0) {
+      tab.key_up(key)
+      _ = held.swap_remove(key)
+    } else {
+      if held.has(key) { tab.key_repeat(key) } else { tab.key_down(key) }
+      is_shifted = held.has("shift")
+      began_shifted = held.get_or_insert(key, is_shifted)
+      if key != "shift" and not (began_shifted or is_shifted or is_in_help) {
+        cubes += if key == "up" { 8 } else { -8 }
+      }
+    }
+
+    expect tab.texts(css("#cubes")) == [cubes.with_commas()]
+  }
 }
 
 test "keys go round the choices, and the panel follows them" {
