@@ -4,6 +4,7 @@ import widgets/shortcuts { Command }
 import ./album
 import ./entries { album_size }
 import ./hand { Tool }
+import ./held_keys { went_down_without_shift }
 import ./paint { Look }
 import ./palettes { Theme }
 import ./session
@@ -40,8 +41,8 @@ pub fn open_help() { @shows_help = true }
 
 pub fn hear(key: KeyEvent) {
   match (@listener.press(key, commands) else return) {
-    :pour => session.flow_handful(:pour)
-    :scoop => session.flow_handful(:scoop)
+    :pour => if went_down_without_shift(key.key) { session.flow_handful(:pour) }
+    :scoop => if went_down_without_shift(key.key) { session.flow_handful(:scoop) }
     :left => session.move_cursor(-1, 0)
     :right => session.move_cursor(1, 0)
     :up => session.move_cursor(0, -1)
