@@ -1,4 +1,4 @@
-import test_tabs { open_tab, wait }
+import test_tabs { css, open_tab, wait }
 import ./album { cubes_in, open_from, remove_at, tab_with_full_album }
 import ./outline { Stack }
 import ./pattern { heart, heart_code, plain }
@@ -68,4 +68,29 @@ test "a kept pattern in other colors is another pattern" {
   open_from(tab, "album", 1)
   open_from(tab, "recent", 1)
   expect rests_at(tab, Pattern { ..heart(), theme: :harbor })
+}
+
+test "a pattern that's put back in an album which has filled up goes first in Recent" {
+  set_time_limit(2m)
+  tab = tab_with_full_album()
+  remove_at(tab, 24)
+  for button in ["Keep", "Put it back"] { tab.click(button) }
+  expect cubes_in(tab, "recent") == [864]
+  expect tab.is_visible("Your album is full, so this is first in Recent instead.")
+  expect cubes_in(tab, "album") == List.filled_by(24, k => 1056 - 8 * k)
+  expect tab.texts(css("#cubes")) == ["1,056"]
+  open_from(tab, "recent", 1)
+  expect rests_at(tab, plain(:hexagon, 12))
+}
+
+test "a pattern that's put back goes to Recent only if the browser won't store it" {
+  (tab, is_full) = (open_tab("/#{plain(:hexagon, 12).code()}"), each(true, false))
+  for key in ["k", "up"] { tab.press(key) }
+  remove_at(tab, 1)
+  tab.set_storage_full(is_full)
+  tab.click("Put it back")
+  expect cubes_in(tab, if is_full { "recent" } else { "album" }) == [864]
+  expect cubes_in(tab, if is_full { "album" } else { "recent" }).is_empty()
+  expect tab.is_visible("This browser wouldn't store the pattern, so it's first in Recent instead.")
+    == is_full
 }
