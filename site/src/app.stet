@@ -75,7 +75,12 @@ task play {
 }
 
 view Page() {
-  <main class="dark" on.keydown={hear(event)} on.pointerdown={clicks.hear_press(event)} on.pointerup={clicks.hear_release(event)}>
+  <main
+    class="dark"
+    on.keydown={hear(event)}
+    on.pointerdown={clicks.hear_press(event)}
+    on.pointerup={clicks.hear_release(event)}
+  >
     <Panel/>
     <div class="stage" class.on-handle={session.lit_corner is not none}>
       <canvas

@@ -26,11 +26,7 @@ fn is_first_click(event: PointerEvent) -> Bool { event.click_count <= 1 }
 
 pub view Gallery() {
   if @is_open {
-    <dialog.Dialog
-      class="gallery"
-      aria-label="Your patterns"
-      on.close={@is_open = false}
-    >
+    <dialog.Dialog class="gallery" aria-label="Your patterns" on.close={@is_open = false}>
       <button class="ghost icon close" aria-label="Close" on.click={@is_open = false}>
         <Icon name={icons.x}/>
       </button>

@@ -17,7 +17,7 @@ task follow_keys {
   await sleep(forever)
 }
 
-// Only its release frees a key, since a browser may not mark the first repeat after Shift is let go.
+// Only its release frees a key, as a browser may not mark the first repeat after Shift is let go.
 fn hear_down(event: KeyboardEvent) {
   if event.repeat { return }
   if event.shift_key or not @held.has(event.key) { @held[event.key] = event.shift_key }
