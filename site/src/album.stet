@@ -6,6 +6,7 @@ import storage
 import widgets/toasts
 import ./entries { Entry, first_rank }
 import ./pattern { Pattern }
+import ./recent { Recent }
 
 // This area outlasts a browser that's killed, where :local could lose its last minute.
 const area = page.StorageArea.unsent
@@ -65,5 +66,16 @@ pub fn remove(pattern: Pattern) {
 action offer_back(pattern: Pattern) {
   restart if running
 
-  if await toasts.show_with_button("Removed.", "Put it back") { keep(pattern) }
+  if await toasts.show_with_button("Removed.", "Put it back") { put_back(pattern) }
+}
+
+fn put_back(pattern: Pattern) {
+  // The pattern is stored, or is found in the album, or is added to Recent.
+  claim (any Storage.set(_, key, value) returned true {
+    key == key_of(pattern) and value is not none
+  })
+    or has(pattern) returned true
+    or Recent.add(_, pattern) called
+
+  keep(pattern)
 }

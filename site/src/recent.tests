@@ -94,3 +94,27 @@ test "a pattern that's put back goes to Recent only if the browser won't store i
   expect tab.is_visible("This browser wouldn't store the pattern, so it's first in Recent instead.")
     == is_full
 }
+
+test "whatever has happened since a removal, putting back leaves the pattern first on a shelf" {
+  set_time_limit(5m)
+  (is_kept_again, is_album_full, is_storage_full) =
+    (each(false, true), each(false, true), each(false, true))
+  tab = open_tab("/#{heart_code}")
+  tab.press("k")
+  remove_at(tab, 1)
+  if is_kept_again { tab.press("k") }
+  tab.press("up")
+  if is_album_full {
+    for side in 1..=24 {
+      tab.store(:unsent, "album/{plain(:hexagon, side).code()}", "0")
+    }
+  }
+
+  tab.set_storage_full(is_storage_full)
+  (album, pavement) = (cubes_in(tab, "album"), pattern_in(tab))
+  tab.click("Put it back")
+  is_kept = is_kept_again or not (is_album_full or is_storage_full)
+  expect tab.has_text(css(".toasts"), "Recent") == not is_kept and pattern_in(tab) == pavement
+  expect cubes_in(tab, "album") == if is_kept and not is_kept_again { [899] + album } else { album }
+  expect cubes_in(tab, "recent") == if is_kept { [] } else { [899] }
+}
