@@ -7,6 +7,7 @@ import widgets/toasts
 import ./entries { Entry, first_rank }
 import ./pattern { Pattern }
 import ./recent { Recent }
+import ./session
 
 // This area outlasts a browser that's killed, where :local could lose its last minute.
 const area = page.StorageArea.unsent
@@ -77,5 +78,18 @@ fn put_back(pattern: Pattern) {
     or has(pattern) returned true
     or Recent.add(_, pattern) called
 
-  keep(pattern)
+  // Like Keep, it writes only this pattern's own entry, and removes nothing.
+  claim before Storage.set(_, key, value) { key == key_of(pattern) and value is not none }
+
+  toasts.show(put_back_message(put_first(pattern)))
+  refresh()
+  session.remember(pattern)
+}
+
+fn put_back_message(outcome: Outcome) -> Str {
+  match outcome {
+    :no_room => "Your album is full, so this is first in Recent instead."
+    :not_stored => "This browser wouldn't store the pattern, so it's first in Recent instead."
+    :kept | :moved | :not_moved => outcome.message
+  }
 }

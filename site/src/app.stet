@@ -37,8 +37,9 @@ claim never uses World.set_pin_near except [
 // Only a knob goes partway to an outline that the pins refuse.
 claim never uses World.reshape except [World.glide, Hand.move_to]
 
-// Only a card's own button takes a pattern out of the album, since keeping removes nothing.
-claim never uses Storage.set except [album.keep, album.erase]
+// Only a card's own button takes a pattern out of the album, since keeping and putting back
+// remove nothing.
+claim never uses Storage.set except [album.keep, album.put_back, album.erase]
 claim never uses album.erase except [album.remove]
 claim never uses album.remove except [gallery.Album]
 

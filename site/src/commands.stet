@@ -107,7 +107,7 @@ pub view Help() {
       <p>
         "Beside the album, "
         <b>"Recent"</b>
-        " has the last six patterns that you left without keeping, by opening another, starting over or mirroring. They last until a reload."
+        " has the last six patterns that you left without keeping, by opening another, starting over or mirroring. One that can't be put back in the album goes there too. They last until a reload."
       </p>
       <p>
         <b>"Copy link"</b>

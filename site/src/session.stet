@@ -91,8 +91,9 @@ fn replace_world(take fresh: World) {
   @starts += 1
 }
 
-fn remember(replaced: Pattern) {
-  if not album.has(replaced) { @recent.add(replaced) }
+// Sees that a pattern which would otherwise be lost is in the album or in Recent.
+pub fn remember(left: Pattern) {
+  if not album.has(left) { @recent.add(left) }
 }
 
 fn take_over() { (@tour, @seconds_to_tour) = (none, none) }
