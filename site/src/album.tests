@@ -2,7 +2,7 @@ import test_tabs { BrowserTab, css, open_tab, role, wait }
 import ./dice { Dice }
 import ./outline { Stack }
 import ./pattern { code_without_stairs, heart, heart_code, plain, scrambled }
-import ./viewer { Viewer, is_on, link_from, pattern_in, rests_at }
+import ./viewer { Viewer, is_on, link_from, pattern_in, rests_at, still_without_gpu }
 
 with test_tabs
 
@@ -59,10 +59,9 @@ test "a kept heart outlasts a reload, opens at rest, and isn't changed by playin
 
 test "opening ends the tour, a shape that's on its way, a stream and a shake" {
   set_time_limit(5m)
-  viewer = Viewer.fresh(36)
+  viewer = Viewer.still(36)
   tab = viewer.tab
   viewer.reach("Trefoil")
-  tab.click("Pour")
   tab.click("Keep")
   for (step, time) in [("Tour", 1s), ("Star", 300ms), ("g", 500ms), ("Shake", 500ms)] {
     if step == "g" { tab.press(step) } else { tab.click(step) }
@@ -76,7 +75,7 @@ test "opening ends the tour, a shape that's on its way, a stream and a shake" {
 
 // A tab whose album has 24 hexagons, and whose pavement has another, of 1,056 cubes.
 pub fn tab_with_full_album() -> BrowserTab {
-  tab = open_tab("/#{plain(:hexagon, 12).code()}")
+  tab = still_without_gpu(12)
   for _ in 0..24 {
     tab.press("k")
     tab.press("up")
@@ -203,7 +202,7 @@ test "a double click opens a pattern exactly, and removes only one" {
 
 test "the largest pattern, with 1,152 pins, is kept and sent in mid-boil" {
   set_time_limit(5m)
-  viewer = Viewer.fresh(48)
+  viewer = Viewer.still(48)
   tab = viewer.tab
   viewer.reach("Pinwheel")
   tab.click("Boil")
@@ -230,7 +229,7 @@ test "the largest pattern, with 1,152 pins, is kept and sent in mid-boil" {
 
 test "Keep, Copy link and Save drawing stop neither a shape that's on its way nor the tour" {
   set_time_limit(5m)
-  viewer = Viewer.fresh(12)
+  viewer = Viewer.still(12)
   (tab, start) = (viewer.tab, each("Heart", "Tour"))
   tab.click(start)
   wait(500ms)

@@ -49,7 +49,7 @@ test "the boundary leaves pale rings in the frozen corners" {
 
 test "after shuffling, the picture and the panel both still have every cube" {
   set_time_limit(5m)
-  viewer = Viewer.small()
+  viewer = Viewer.boiling(12)
   viewer.tab.click("Boundary")
   wait(5s)
   viewer.settle()
@@ -61,7 +61,7 @@ test "after shuffling, the picture and the panel both still have every cube" {
 
 test "a still pavement stays as it is, even if the GPU is lost for a while" {
   set_time_limit(5m)
-  viewer = Viewer.small()
+  viewer = Viewer.boiling(12)
   wait(1s)
   viewer.settle()
   (before, moves) = (viewer.middle(), viewer.figure("moves"))
@@ -77,7 +77,7 @@ test "a still pavement stays as it is, even if the GPU is lost for a while" {
 
 test "Shake rearranges a still pavement, and keeps its cubes" {
   set_time_limit(5m)
-  viewer = Viewer.small()
+  viewer = Viewer.boiling(12)
   viewer.settle()
   before = viewer.middle()
   viewer.tab.click("Shake")
@@ -99,7 +99,7 @@ fn has_pale_line(viewer: Viewer) -> Bool {
 
 test "a frozen corner's joints close, and starting over opens them and wipes the rings" {
   set_time_limit(5m)
-  viewer = Viewer.unshuffled()
+  viewer = Viewer.still(12)
   viewer.tab.click("Tiles")
   viewer.look()
   expect along_joint(viewer).count(color => hue_of(color) == :dark) > 10

@@ -1,7 +1,6 @@
 import test_tabs { BoundingBox, BrowserTab, css, open_tab, role, wait }
 import ./links { Copier, LockedClipboard }
-import ./pattern { plain }
-import ./viewer { Viewer, is_on, pattern_in, rests_at }
+import ./viewer { Viewer, is_on, pattern_in, rests_at, still_without_gpu }
 
 with test_tabs
 
@@ -47,7 +46,7 @@ fn double_click_at(tab: BrowserTab, spot: Spot, gap: Duration, by_finger: Bool =
 
 test "a double click that closes the album or Help leaves the mirrored hexagon alone" {
   set_time_limit(10m)
-  viewer = Viewer("/#{plain(:hexagon, 12).code()}", side: 12)
+  viewer = Viewer.still(12)
   tab = viewer.tab
   for shape in ["Pinwheel", "Hexagon"] { viewer.reach(shape) }
   for button in ["Mirror", each("Pour", "Pin")] { tab.click(button) }
@@ -73,7 +72,7 @@ test "a double click that closes the album or Help leaves the mirrored hexagon a
 
 test "a slow double click on a card opens its pattern, and one on the pavement is two clicks" {
   set_time_limit(5m)
-  viewer = Viewer.unshuffled()
+  viewer = Viewer.still(12)
   tab = viewer.tab
   tab.press("up")
   work = pattern_in(tab)
@@ -106,7 +105,7 @@ test "wherever a click closes any dialog, a second one changes nothing that the 
     with Copier = LockedClipboard {} {
   set_time_limit(10m)
   (opener, by_finger) = (each("Album", "Help", "Copy link"), each(false, true))
-  tab = open_tab("/#{plain(:hexagon, 12).code()}")
+  tab = still_without_gpu(12)
   tab.resize(1000, 700)
   tab.click("Keep")
   wait(6s)

@@ -1,7 +1,6 @@
 import test_tabs { BrowserTab, css, open_tab, role, wait }
 import ./dice { Dice }
-import ./pattern { plain }
-import ./viewer { Viewer }
+import ./viewer { Viewer, still_without_gpu }
 
 with test_tabs
 
@@ -33,7 +32,7 @@ test "letting go of Shift before the arrow pours nothing, and an arrow that's he
 // Keys go down and come up in any order, and also while Help is open and keeps them from the page.
 test "an arrow pours or scoops just when it went down without Shift, and Shift isn't held" {
   set_time_limit(5m)
-  tab = open_tab("/#{plain(:hexagon, 12).code()}")
+  tab = still_without_gpu(12)
   var dice = Dice(u32(each(0..4))), cubes = 864, is_in_help = false
 
   // For each key that's down, whether Shift was when it went down.
@@ -90,11 +89,9 @@ test "the help opens at its title, in a window that's too short for all of it" {
   expect tab.bounding_box(css("dialog h2")).y > 0.0
 }
 
-// The shapes that six presses of the key come to, with a pin on the top at (x, y, z).
-fn shapes_reached_past_pin(x: F64, y: F64, z: F64) -> Set<Shape> {
-  viewer = Viewer.unshuffled()
-  viewer.tab.click("Pin")
-  viewer.hold_at(x, y, z, 0s)
+// The shapes that six presses of the key come to, with a pin on the stack at (x, y).
+fn shapes_reached_past_pin(x: Int, y: Int) -> Set<Shape> {
+  viewer = Viewer.still(12, pins: [(x, y)])
   var reached = Set<Shape>()
   for _ in Shape.all {
     viewer.tab.press("o")
@@ -109,17 +106,17 @@ fn shapes_reached_past_pin(x: F64, y: F64, z: F64) -> Set<Shape> {
 
 test "the key for the next outline goes round all those that the pins allow" {
   set_time_limit(5m)
-  ((x, y, z), allowed) = each(
-    ((3.5, 4.5, 10.0), Set.of([Shape.hexagon, :trefoil, :star, :pinwheel])),
-    ((8.5, 8.5, 1.0), Set.of([Shape.hexagon, :heart, :pinwheel])),
+  ((x, y), allowed) = each(
+    ((3, 4), Set.of([Shape.hexagon, :trefoil, :star, :pinwheel])),
+    ((8, 8), Set.of([Shape.hexagon, :heart, :pinwheel])),
   )
-  expect shapes_reached_past_pin(x, y, z) == allowed
+  expect shapes_reached_past_pin(x, y) == allowed
 }
 
 // Between them, these pins refuse every shape but the hexagon.
 test "when the pins refuse every other outline, the key says why and changes nothing" {
   set_time_limit(5m)
-  viewer = Viewer.fresh(12, pins: [(5, 5), (8, 8), (2, 5)])
+  viewer = Viewer.still(12, pins: [(5, 5), (8, 8), (2, 5)])
   viewer.tab.press("o")
   wait(1s)
   viewer.look()
@@ -159,7 +156,7 @@ test "a stroke does the same by the keys as by the mouse, with each tool and on 
     ("Pour", Steps { across: 0, down: 24 }, Steps { across: 0, down: 12 }),
   )
   var outcomes = List<(Int, Text)>()
-  viewer = Viewer.unshuffled()
+  viewer = Viewer.still(12)
   tab = viewer.tab
   tab.click(tool)
   for is_by_keys in [false, true] {

@@ -40,7 +40,8 @@ test "what the keys hold is let go by starting over or by the mouse, but not by 
 // The pearl of the pin at (1, 1) covers the top of (0, 0), so the cursor has to get above that.
 test "the keys can pull the pin at the very back, from behind another" with test_tabs {
   set_time_limit(5m)
-  viewer = Viewer.fresh(36)
+  viewer = Viewer.still(36)
+  viewer.tab.click("Pin")
   viewer.point_at(2.6, 2.6, 36.0)
   viewer.tab.pointer_down()
   viewer.point_at(0.4, 0.4, 36.0)

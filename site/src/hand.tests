@@ -168,7 +168,7 @@ test "a step of the cursor takes a knob to a nearest place, wherever it was take
 test "a tap pours one cube, and holding pours a stream, all of which are in the picture"
     with test_tabs {
   set_time_limit(5m)
-  viewer = Viewer.small()
+  viewer = Viewer.boiling(12)
   viewer.tab.click("Boundary")
   viewer.hold_at(3.0, 0.0, 0.0, 0s)
   expect viewer.figure("cubes") == 865
@@ -182,7 +182,7 @@ test "a tap pours one cube, and holding pours a stream, all of which are in the 
 test "holding on the bare background or in a bite changes nothing, but a click by the rim does"
     with test_tabs {
   set_time_limit(5m)
-  viewer = Viewer.fresh(36)
+  viewer = Viewer.still(36)
   (tab, canvas) = (viewer.tab, viewer.tab.bounding_box(css("canvas")))
   for tool in ["Pour", "Scoop"] {
     tab.click(tool)
@@ -212,7 +212,7 @@ test "holding on the bare background or in a bite changes nothing, but a click b
 test "a press outside, by the mouse or the keys, ends the tour and starts no shake or stream"
     with test_tabs {
   set_time_limit(5m)
-  viewer = Viewer.small()
+  viewer = Viewer.boiling(12)
   tab = viewer.tab
   tab.click("Tour")
   if each(false, true) {
@@ -239,7 +239,7 @@ fn has_cubes_beside(viewer: Viewer) -> Bool {
 test "poured cubes are seen to fall, even once the stream is dragged off the pavement"
     with test_tabs {
   set_time_limit(5m)
-  viewer = Viewer.small()
+  viewer = Viewer.boiling(12)
   viewer.point_at(0.0, 0.0, 0.0)
   viewer.tab.pointer_down()
   viewer.point_at(-6.8, 6.8, 0.0)
@@ -258,8 +258,7 @@ test "poured cubes are seen to fall, even once the stream is dragged off the pav
 
 test "scooping empties the room to its walls and floor, and then is refused" with test_tabs {
   set_time_limit(5m)
-  viewer = Viewer.small()
-  viewer.tab.click("Still")
+  viewer = Viewer.still(12)
   viewer.tab.click("Scoop")
   viewer.hold_at(0.0, 0.0, 0.0, 22s)
   expect viewer.figure("cubes") == 0

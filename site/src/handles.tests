@@ -46,7 +46,7 @@ fn Viewer.has_handle_at(self, x: F64, y: F64) -> Bool {
 
 test "dragging a handle takes a bite out of the pavement" with test_tabs {
   set_time_limit(5m)
-  viewer = Viewer.small()
+  viewer = Viewer.boiling(12)
   viewer.tab.click("Boundary")
   viewer.settle()
   expect viewer.has_handle_at(0.0, 0.0) and viewer.hue_at(4.3, 1.3, 12.0) != :dark
@@ -59,10 +59,8 @@ test "dragging a handle takes a bite out of the pavement" with test_tabs {
 
 test "a handle stops at a pin, and the viewer is told why" with test_tabs {
   set_time_limit(5m)
-  viewer = Viewer.small()
-  viewer.tab.click("Still")
+  viewer = Viewer.still(12, pins: [(4, 4)])
   viewer.tab.click("Pin")
-  viewer.hold_at(4.5, 4.5, 9.0, 0s)
   viewer.drag_top_corner_to(6.0, 6.0)
   viewer.look()
   expect viewer.tab.has_text(css(".toasts"), "A pinned stack is in the way.")
@@ -82,7 +80,8 @@ fn Viewer.drag_down(self, from: F64, tiles: F64) {
 
 test "the pin that stops a knob is in sight, and a click pulls it" with test_tabs {
   set_time_limit(5m)
-  viewer = Viewer.fresh(36, pins: [(9, 9)])
+  viewer = Viewer.still(36, pins: [(9, 9)])
+  viewer.tab.click("Pin")
   viewer.drag_down(0.0, 12.0)
   viewer.look()
   expect viewer.figure("cubes") == 23_328 and viewer.is_marked(9, 9, 35)
@@ -106,17 +105,16 @@ test "the pin that stops a knob is in sight, and a click pulls it" with test_tab
 
 test "the Pin tool reaches a stack that's two and a half tiles from a knob" with test_tabs {
   set_time_limit(5m)
-  expect Viewer.fresh(36, pins: [(2, 2)]).tab.is_visible("Unpin 1")
+  expect Viewer.still(36, pins: [(2, 2)]).tab.is_visible("Unpin 1")
 }
 
 test "a slip near a knob changes nothing, and a drag from there moves it just as far"
     with test_tabs {
   set_time_limit(5m)
-  viewer = Viewer.fresh(36, pins: [(2, 2)])
+  viewer = Viewer.still(36, pins: [(2, 2)])
   viewer.tab.click("Unpin 1")
   viewer.tab.click("Star")
   wait(1s)
-  viewer.tab.click("Pour")
   (across, down) = viewer.pixel_of(15.0, 15.0, 36.0)
   viewer.tab.point_at(css("canvas"), across, down)
   viewer.tab.pointer_down()
@@ -131,10 +129,9 @@ test "a slip near a knob changes nothing, and a drag from there moves it just as
 
 test "the keys too move a knob only as far as the cursor has gone" with test_tabs {
   set_time_limit(5m)
-  viewer = Viewer.fresh(36)
+  viewer = Viewer.still(36)
   viewer.tab.click("Star")
   wait(1s)
-  viewer.tab.click("Pour")
   for _ in 0..42 { viewer.tab.press("shift+up") }
   for key in ["g", "shift+down", "shift+down", "g"] { viewer.tab.press(key) }
   expect viewer.figure("cubes") == 23_377

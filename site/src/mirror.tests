@@ -3,7 +3,6 @@ import test_tabs { BrowserTab, css, open_tab, wait }
 import ./album { cubes_in, open_from }
 import ./drawing { key_of }
 import ./outline { Side, Stack }
-import ./pattern { plain }
 import ./pile { Pile }
 import ./shapes { Shape }
 import ./viewer { Viewer, is_on, link_from, pattern_in, rests_at }
@@ -28,7 +27,7 @@ fn changes(before: Pile, after: Pile) -> List<Stack> {
 
 // A pavement at Still that has reached Pinwheel, and then this shape. Recent is empty.
 fn lopsided(shape: Shape, side: Side) -> Viewer {
-  viewer = Viewer("/#{plain(:hexagon, side).code()}", side: side)
+  viewer = Viewer.still(side)
   viewer.reach("Pinwheel")
   viewer.reach(shape.label)
   viewer
@@ -79,7 +78,7 @@ test "a mirrored heart keeps its outline, look and colors, and can be shared and
 
 test "a boiling butterfly is mirrored as it stands, and its halves part when it boils again" {
   set_time_limit(5m)
-  viewer = Viewer.fresh(48)
+  viewer = Viewer.still(48)
   tab = viewer.tab
   viewer.reach("Butterfly")
   tab.click("Boil")
@@ -109,8 +108,7 @@ fn expect_lasting_mirror(tab: BrowserTab, time: Duration) {
 
 test "mirroring ends the tour, a shape that's on its way, a stream and a shake" {
   set_time_limit(5m)
-  tab = Viewer.fresh(36).tab
-  tab.click("Pour")
+  tab = Viewer.still(36).tab
   for (step, time) in [("Tour", 1s), ("Star", 300ms), ("g", 500ms), ("Shake", 500ms)] {
     before = pattern_in(tab)
     if step == "g" { tab.press(step) } else { tab.click(step) }
@@ -123,16 +121,15 @@ test "mirroring ends the tour, a shape that's on its way, a stream and a shake" 
 
 test "no tour starts by itself after a mirroring, even one that changed no stack" {
   set_time_limit(5m)
-  viewer = Viewer.small()
+  viewer = Viewer.boiling(12)
   expect halves_match(pattern_in(viewer.tab).pile) and is_on(viewer.tab, "Boil")
   expect_lasting_mirror(viewer.tab, 45s)
 }
 
 test "mirroring takes a knob or a stream from the pointer, which can then press again" {
   set_time_limit(5m)
-  viewer = Viewer.fresh(12)
+  viewer = Viewer.still(12)
   tab = viewer.tab
-  tab.click("Pour")
   viewer.point_at(0.0, 0.0, each(12.0, 3.0))
   tab.pointer_down()
   tab.press("m")
@@ -183,8 +180,9 @@ fn drag(viewer: Viewer, from: (F64, F64, F64), to: (F64, F64, F64)) {
 
 test "an outline that's made by the knobs is refused unless its bites match" {
   set_time_limit(5m)
-  viewer = Viewer.fresh(12)
+  viewer = Viewer.still(12)
   tab = viewer.tab
+  tab.click("Pin")
   drag(viewer, (0.0, 12.0, 0.0), (4.0, 12.0, 4.0))
   tab.click("Mirror")
   expect tab.is_visible(refusal) and viewer.figure("cubes") == 865

@@ -131,7 +131,7 @@ test "a click pulls the pin that's drawn under it, or else pins the top that is"
 test "a pin stands on its stack, which keeps its height while the rest are scooped away"
     with test_tabs {
   set_time_limit(5m)
-  viewer = Viewer.small()
+  viewer = Viewer.boiling(12)
   viewer.tab.click("Boundary")
   viewer.tab.click("Pin")
 
@@ -154,7 +154,7 @@ test "a pin stands on its stack, which keeps its height while the rest are scoop
 
 test "a quick stroke pins every stack on its way, and Unpin frees them" with test_tabs {
   set_time_limit(5m)
-  viewer = Viewer.small()
+  viewer = Viewer.boiling(12)
   viewer.tab.click("Pin")
   viewer.point_at(3.5, 8.5, 6.0)
   viewer.tab.pointer_down()

@@ -2,17 +2,18 @@ import test_tabs { css, open_tab, wait }
 import ./album { cubes_in, open_from, remove_at, tab_with_full_album }
 import ./outline { Stack }
 import ./pattern { heart, heart_code, plain }
-import ./viewer { Viewer, pattern_in, rests_at }
+import ./viewer { Viewer, pattern_in, rests_at, still_without_gpu }
 
 with test_tabs
 
-// The 23,328 cubes are the first pavement's, which was started over to make the heart.
+// The hexagon of 23,328 cubes is there so that the work isn't all that Recent has.
 test "an opening passes over any pins, and browsing the album doesn't push the work out" {
   set_time_limit(5m)
   viewer = Viewer.of_heart()
   (tab, middle) = (viewer.tab, Stack { x: 5, y: 5 })
   tab.click("Keep")
-  tab.click("Start over with a side of 12")
+  for side in [36, 12] { tab.click("Start over with a side of {side}") }
+  tab.click("Pin")
   viewer.hold_at(5.5, 5.5, 7.0, 0s)
   work = pattern_in(tab)
   expect work.pile.height(middle) == 7 and work.pile.is_pinned(middle)
@@ -84,7 +85,7 @@ test "a pattern that's put back in an album which has filled up goes first in Re
 }
 
 test "a pattern that's put back goes to Recent only if the browser won't store it" {
-  (tab, is_full) = (open_tab("/#{plain(:hexagon, 12).code()}"), each(true, false))
+  (tab, is_full) = (still_without_gpu(12), each(true, false))
   for key in ["k", "up"] { tab.press(key) }
   remove_at(tab, 1)
   tab.set_storage_full(is_full)

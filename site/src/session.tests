@@ -5,7 +5,7 @@ with test_tabs
 
 test "a second finger neither pins anything nor ends the first one's stroke" {
   set_time_limit(5m)
-  viewer = Viewer.unshuffled()
+  viewer = Viewer.still(12)
   (tab, canvas) = (viewer.tab, css("canvas"))
   (start, end, other) =
     (viewer.pixel_of(3.5, 8.5, 6.0), viewer.pixel_of(8.5, 3.5, 6.0), viewer.pixel_of(8.5, 8.5, 1.0))
@@ -23,7 +23,7 @@ test "a second finger neither pins anything nor ends the first one's stroke" {
 
 test "a shape that's chosen is still reached if the pace changes on the way" {
   set_time_limit(5m)
-  viewer = Viewer.small()
+  viewer = Viewer.boiling(12)
   viewer.tab.click("Heart")
   wait(300ms)
   viewer.settle()
@@ -34,7 +34,7 @@ test "a shape that's chosen is still reached if the pace changes on the way" {
 // No bite of the heart's reaches the stack at (8, 8), so a pin there refuses nothing.
 test "no tool or key keeps a chosen shape from being reached, but taking hold of a knob does" {
   set_time_limit(5m)
-  viewer = Viewer.unshuffled()
+  viewer = Viewer.still(12)
   tab = viewer.tab
   for k, step in ["Pour", "Scoop", "Pin", "up", "down", "s", "h", "l", "c", "b", "p"] {
     chosen = if k % 2 == 0 { "Heart" } else { "Hexagon" }
@@ -60,7 +60,7 @@ test "no tool or key keeps a chosen shape from being reached, but taking hold of
 
 test "starting over gives up a shape that's on its way" {
   set_time_limit(5m)
-  viewer = Viewer.fresh(12)
+  viewer = Viewer.still(12)
   viewer.tab.click("Heart")
   wait(300ms)
   viewer.tab.click("Start over with a side of 12")
@@ -71,7 +71,7 @@ test "starting over gives up a shape that's on its way" {
 // The trefoil's bites are one tile deep by then, and this watches the next tile at the bottom.
 test "the tour gives up a shape that's on its way" {
   set_time_limit(5m)
-  viewer = Viewer.fresh(12)
+  viewer = Viewer.still(12)
   viewer.tab.click("Boundary")
   viewer.tab.click("Trefoil")
   wait(200ms)
@@ -90,10 +90,8 @@ test "the tour gives up a shape that's on its way" {
 // wouldn't.
 test "a pin outlasts the buttons, the keys and the tour, and refuses only a shape that reaches it" {
   set_time_limit(5m)
-  viewer = Viewer.unshuffled()
+  viewer = Viewer.still(12, pins: [(3, 4)])
   tab = viewer.tab
-  tab.click("Pin")
-  viewer.hold_at(3.5, 4.5, 10.0, 0s)
   for shape in ["Pinwheel", "Star", "Pinwheel", "Heart"] {
     expect not tab.screen().contains("A pinned stack is in the way.")
     tab.click(shape)
@@ -119,7 +117,7 @@ test "a pin outlasts the buttons, the keys and the tour, and refuses only a shap
 
 test "a stream stops when the pointer is let go, or when the pavement starts over" {
   set_time_limit(5m)
-  viewer = Viewer.unshuffled()
+  viewer = Viewer.still(12)
   viewer.point_at(3.0, 0.0, 0.0)
   viewer.tab.pointer_down()
   wait(1s)

@@ -8,8 +8,7 @@ test "a heart's icon has a notch at the top" {
 
 test "a shape's button bites the corners that it should, and Hexagon mends them" with test_tabs {
   set_time_limit(5m)
-  viewer = Viewer.small()
-  viewer.tab.click("Still")
+  viewer = Viewer.still(12)
   viewer.tab.click("Boundary")
   viewer.tab.click("Trefoil")
   wait(2s)
@@ -25,7 +24,7 @@ test "a shape's button bites the corners that it should, and Hexagon mends them"
 
 test "a shape that a pin refuses changes nothing, and another is then reached" with test_tabs {
   set_time_limit(5m)
-  viewer = Viewer.fresh(36, pins: [(17, 17)])
+  viewer = Viewer.still(36, pins: [(17, 17)])
   viewer.tab.click("Heart")
   expect viewer.shows("Hexagon", 23_328) and viewer.is_told_of_pin()
   wait(2s)
@@ -39,7 +38,7 @@ test "a shape that a pin refuses changes nothing, and another is then reached" w
 
 test "a shape that a pin refuses starts no shake at a boil, where another does" with test_tabs {
   set_time_limit(5m)
-  viewer = Viewer.fresh(36, pins: [(17, 17)])
+  viewer = Viewer.still(36, pins: [(17, 17)])
   viewer.tab.click("Boil")
   viewer.tab.click("Heart")
   wait(300ms)
@@ -52,7 +51,7 @@ test "a shape that a pin refuses starts no shake at a boil, where another does" 
 
 test "a shape that's on its way carries on when another is refused" with test_tabs {
   set_time_limit(5m)
-  viewer = Viewer.fresh(12, pins: [(5, 5)])
+  viewer = Viewer.still(12, pins: [(5, 5)])
   viewer.tab.click("Trefoil")
   wait(300ms)
   viewer.tab.click("Heart")
@@ -63,7 +62,8 @@ test "a shape that's on its way carries on when another is refused" with test_ta
 // The heart's bite is two tiles deep by then, and has yet to change a stack.
 test "a shape stops where it is if a pin that's set on the way refuses it" with test_tabs {
   set_time_limit(5m)
-  viewer = Viewer.fresh(12)
+  viewer = Viewer.still(12)
+  viewer.tab.click("Pin")
   viewer.tab.click("Heart")
   wait(400ms)
   viewer.hold_at(5.5, 5.5, 7.0, 0s)
@@ -77,7 +77,7 @@ test "a shape stops where it is if a pin that's set on the way refuses it" with 
 
 test "each refused shape marks just the pins that are in its way" with test_tabs {
   set_time_limit(5m)
-  viewer = Viewer.fresh(12, pins: [(5, 5), (8, 8), (7, 4)])
+  viewer = Viewer.still(12, pins: [(5, 5), (8, 8), (7, 4)])
   for (shape, pearls) in [
     ("Heart", [Hue.red, :white, :white]),
     ("Star", [:white, :red, :white]),
@@ -99,7 +99,7 @@ test "each refused shape marks just the pins that are in its way" with test_tabs
 test "a mark shows in every look and set of colors, for three seconds from the last refusal"
     with test_tabs {
   set_time_limit(5m)
-  viewer = Viewer.fresh(12, pins: [(5, 5)])
+  viewer = Viewer.still(12, pins: [(5, 5)])
   viewer.tab.click("Heart")
   wait(1s)
   viewer.tab.click("Heart")

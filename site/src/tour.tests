@@ -71,7 +71,7 @@ test "a stop whose cubes the pins refuse takes no longer than any other, at any 
 
 test "the tour has a caption, and a touch ends it" with test_tabs {
   set_time_limit(5m)
-  viewer = Viewer.unshuffled()
+  viewer = Viewer.still(12)
   viewer.tab.click("Tour")
   wait(6s)
   expect viewer.tab.texts(css(".caption")) == ["One bite bends the circle into a heart."]
@@ -86,7 +86,7 @@ type Touch = nothing | press | button(Str) | key(Str)
 
 test "the tour starts by itself if the pavement is left alone, and not otherwise" with test_tabs {
   set_time_limit(5m)
-  viewer = Viewer.small()
+  viewer = Viewer.boiling(12)
   touch = each(Touch.nothing, :press, :button("Shake"), :button("Heart"), :key("p"), :key("up"))
   match touch {
     :nothing => {}
@@ -103,7 +103,7 @@ test "the tour starts by itself if the pavement is left alone, and not otherwise
 
 test "a pavement that's started over has its own forty seconds before the tour" with test_tabs {
   set_time_limit(5m)
-  viewer = Viewer.small()
+  viewer = Viewer.boiling(12)
   wait(5s)
   viewer.tab.click("Start over with a side of 12")
   wait(39s)
@@ -114,7 +114,7 @@ test "a pavement that's started over has its own forty seconds before the tour" 
 
 test "the tour begins at the first stop that the pins allow" with test_tabs {
   set_time_limit(5m)
-  viewer = Viewer.fresh(12, pins: [(5, 5)])
+  viewer = Viewer.still(12, pins: [(5, 5)])
   viewer.tab.click("Tour")
   expect viewer.tab.texts(css(".caption")) == ["Three bites leave three lobes."]
   wait(6s)
@@ -124,7 +124,7 @@ test "the tour begins at the first stop that the pins allow" with test_tabs {
 test "choosing a shape that's refused ends the tour, but not the shape that it had begun"
     with test_tabs {
   set_time_limit(5m)
-  viewer = Viewer.fresh(12, pins: [(5, 5)])
+  viewer = Viewer.still(12, pins: [(5, 5)])
   viewer.tab.click("Tour")
   wait(500ms)
   viewer.tab.click("Heart")

@@ -1,7 +1,8 @@
 // Helpers for tests that look at the page. They work out where things should be for themselves, and
 // don't ask the code that draws them.
-import test_tabs { BrowserTab, TestColor, css, open_blank_tab, wait }
-import ./pattern { Pattern }
+import test_tabs { BrowserTab, TestColor, css, open_blank_tab, open_tab, wait }
+import ./outline { Side }
+import ./pattern { Pattern, plain }
 
 // A tab, and the side of the pavement that it shows.
 pub data Viewer { tab: BrowserTab, side: Int = 36 }
@@ -17,36 +18,38 @@ pub fn Viewer.new(address: Str = "/", side: Int = 36, browser: Str = "tab") -> V
   Viewer { tab, side }
 }
 
-// The smallest pavement has big tiles, and is quick to shuffle.
-pub fn Viewer.small() -> Viewer {
-  tab = Viewer().tab
-  tab.click("Start over with a side of 12")
-  Viewer { tab, side: 12 }
-}
-
-pub fn Viewer.unshuffled() -> Viewer {
-  viewer = Viewer.small()
-  viewer.tab.click("Still")
+// A hexagon that has just been started over, so it's at Boil and the tour is waiting to begin. A
+// side of 12 has big tiles, and is quick to shuffle.
+pub fn Viewer.boiling(side: Side) -> Viewer {
+  viewer = Viewer(side: side)
+  viewer.tab.click("Start over with a side of {side}")
   viewer
 }
 
-// A pavement that has never been shuffled, with the Pin tool in hand and these stacks pinned.
-pub fn Viewer.fresh(side: Int, pins: [(Int, Int)] = []) -> Viewer {
-  viewer = Viewer { tab: Viewer().tab, side }
-  viewer.tab.click("Still")
-  viewer.tab.click("Start over with a side of {side}")
+// A hexagon at Still that has never been shuffled, with these stacks pinned and Pour in hand. No
+// tour is waiting, and Recent is empty.
+pub fn Viewer.still(side: Side, pins: [(Int, Int)] = []) -> Viewer {
+  viewer = Viewer(link_to_hexagon(side), side: side)
+  if pins.is_empty() { return viewer }
+
   viewer.tab.click("Pin")
   for (x, y) in pins {
     height = (side * 3 / 2 - 1 - x - y).clamp(0, side)
     viewer.hold_at(F64(x) + 0.5, F64(y) + 0.5, F64(height), 0s)
   }
 
+  viewer.tab.click("Pour")
   viewer
 }
 
+// The same hexagon for a test that needs no picture. It has no frames, so it's much quicker.
+pub fn still_without_gpu(side: Side) -> BrowserTab { open_tab(link_to_hexagon(side)) }
+
+fn link_to_hexagon(side: Side) -> Text { "/#{plain(:hexagon, side).code()}" }
+
 // A heart with a side of 12 and a pin on (8, 8), as Ribbons in Dusk.
 pub fn Viewer.of_heart() -> Viewer {
-  viewer = Viewer.fresh(12, pins: [(8, 8)])
+  viewer = Viewer.still(12, pins: [(8, 8)])
   viewer.reach("Heart")
   viewer.tab.click("Ribbons")
   viewer.tab.click("Dusk")
