@@ -42,10 +42,7 @@ test "the keys can pull the pin at the very back, from behind another" with test
   set_time_limit(5m)
   viewer = Viewer.still(36)
   viewer.tab.click("Pin")
-  viewer.point_at(2.6, 2.6, 36.0)
-  viewer.tab.pointer_down()
-  viewer.point_at(0.4, 0.4, 36.0)
-  viewer.tab.pointer_up()
+  viewer.drag((2.6, 2.6, 36.0), (0.4, 0.4, 36.0))
   expect viewer.tab.is_visible("Unpin 3")
 
   for _ in 0..73 { viewer.tab.press("shift+up") }

@@ -4,7 +4,7 @@ import test_tabs { css, wait }
 import ./cursor { Cursor }
 import ./dice { Dice }
 import ./handles { corners_around, handle_of }
-import ./outline { Stack }
+import ./outline { Stack, any_outline }
 import ./pins { pins_of }
 import ./plane { place_of, row_gap }
 import ./tiling { Triangle, is_paved }
@@ -39,12 +39,18 @@ fn around(place: Vec2, reach: F32, edit dice: Dice) -> Vec2 {
   place + vec2(dice.fraction() - 0.5, dice.fraction() - 0.5) * (2 * reach)
 }
 
+// An outline of any size on offer, and the one corner that it has a bite at.
+fn bitten_once(edit dice: Dice) -> (Outline, Corner) {
+  (side, corner) = (12 + 12 * dice.below(4), Corner.all[dice.below(6)])
+  (Outline.hexagon(side).with_bite(corner, dice.below(side / 2), dice.below(side / 2)), corner)
+}
+
 // Each stroke ends where the next begins, so a light that a stroke leaves behind is tried too.
 test "around any knob, a press means the pin or the knob that's seen there, and lit" (seed: u32) {
   set_time_limit(3m)
   var dice = Dice(seed), hand = Hand()
-  (side, corner) = (12 + 12 * dice.below(4), Corner.all[dice.below(6)])
-  outline = Outline.hexagon(side).with_bite(corner, dice.below(side / 2), dice.below(side / 2))
+  (outline, corner) = bitten_once(edit dice)
+  side = outline.side
   var world = World(outline, :still, seed)
   knob = handle_of(outline, corner)
   for _ in 0..4 { world.set_pin_near(around(knob, 2, edit dice), true) }
@@ -100,12 +106,7 @@ test "a press pours or scoops just if it's within a tile of the pavement, wherev
 ) {
   set_time_limit(3m)
   var dice = Dice(seed)
-  side = 4 + 2 * dice.below(11)
-  var outline = Outline.hexagon(side)
-  for corner in Corner.all {
-    outline = outline.with_bite(corner, dice.below(side), dice.below(side))
-  }
-
+  outline = any_outline(4 + 2 * dice.below(11), edit dice, often_widest: true)
   (start, points) = (World(outline, :boil, seed), corners_around(outline))
   for k in 0..8 {
     var world = copy start, hand = Hand()
@@ -130,8 +131,8 @@ test "a press pours or scoops just if it's within a tile of the pavement, wherev
 test "a knob moves as far as the pointer has, wherever it was taken hold of" (seed: u32) {
   set_time_limit(3m)
   var dice = Dice(seed), hand = Hand()
-  (side, corner) = (12 + 12 * dice.below(4), Corner.all[dice.below(6)])
-  outline = Outline.hexagon(side).with_bite(corner, dice.below(side / 2), dice.below(side / 2))
+  (outline, corner) = bitten_once(edit dice)
+  side = outline.side
   var world = World(outline, :still, seed), goal = outline
   pressed = around(handle_of(outline, corner), F32(side) * 0.07, edit dice)
   _ = hand.press(edit world, pressed, :pour)
@@ -233,7 +234,7 @@ test "a press outside, by the mouse or the keys, ends the tour and starts no sha
 
 // Whether there's anything bright in a patch of the dark, to the left of the pavement.
 fn has_cubes_beside(viewer: Viewer) -> Bool {
-  List.filled_by(8, k => viewer.hue_at(-6.6, 6.6, 6.0 - F64(k) * 0.1)).any(hue => hue != :dark)
+  List.filled_by(8, k => viewer.hue_at(-6.8, 6.8, 6.0 - F64(k) * 0.1)).any(hue => hue != :dark)
 }
 
 test "poured cubes are seen to fall, even once the stream is dragged off the pavement"
@@ -245,15 +246,11 @@ test "poured cubes are seen to fall, even once the stream is dragged off the pav
   viewer.point_at(-6.8, 6.8, 0.0)
   wait(1500ms)
   viewer.look()
-  expect List
-    .filled_by(8, k => viewer.hue_at(-6.8, 6.8, 6.0 - F64(k) * 0.1))
-    .any(hue => hue != :dark)
+  expect has_cubes_beside(viewer)
 
   viewer.tab.pointer_up()
   viewer.settle()
-  expect List
-    .filled_by(8, k => viewer.hue_at(-6.8, 6.8, 6.0 - F64(k) * 0.1))
-    .all(hue => hue == :dark)
+  expect not has_cubes_beside(viewer)
 }
 
 test "scooping empties the room to its walls and floor, and then is refused" with test_tabs {

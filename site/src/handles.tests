@@ -32,13 +32,6 @@ test "a press on any handle picks up that one, whatever the bite beside it" {
   }
 }
 
-fn Viewer.drag_top_corner_to(self, x: F64, y: F64) {
-  @point_at(0.0, 0.0, 12.0)
-  @tab.pointer_down()
-  @point_at(x, y, 12.0)
-  @tab.pointer_up()
-}
-
 fn Viewer.has_handle_at(self, x: F64, y: F64) -> Bool {
   color = @color_at(x, y, F64(@side))
   color.r > 200 and 150 < color.b < 185
@@ -51,7 +44,7 @@ test "dragging a handle takes a bite out of the pavement" with test_tabs {
   viewer.settle()
   expect viewer.has_handle_at(0.0, 0.0) and viewer.hue_at(4.3, 1.3, 12.0) != :dark
 
-  viewer.drag_top_corner_to(6.0, 3.0)
+  viewer.drag((0.0, 0.0, 12.0), (6.0, 3.0, 12.0))
   viewer.settle()
   expect viewer.has_handle_at(6.0, 3.0) and not viewer.has_handle_at(0.0, 0.0)
   expect viewer.hue_at(4.3, 1.3, 12.0) == :dark and viewer.hue_at(1.3, 4.5, 12.0) != :dark
@@ -61,7 +54,7 @@ test "a handle stops at a pin, and the viewer is told why" with test_tabs {
   set_time_limit(5m)
   viewer = Viewer.still(12, pins: [(4, 4)])
   viewer.tab.click("Pin")
-  viewer.drag_top_corner_to(6.0, 6.0)
+  viewer.drag((0.0, 0.0, 12.0), (6.0, 6.0, 12.0))
   viewer.look()
   expect viewer.tab.has_text(css(".toasts"), "A pinned stack is in the way.")
   expect viewer.has_handle_at(4.0, 4.0)
@@ -71,18 +64,11 @@ test "a handle stops at a pin, and the viewer is told why" with test_tabs {
 }
 
 // The top knob is at (bite, bite) on the ceiling, and a tile down the picture is a tile along each.
-fn Viewer.drag_down(self, from: F64, tiles: F64) {
-  @point_at(from, from, F64(@side))
-  @tab.pointer_down()
-  @point_at(from + tiles, from + tiles, F64(@side))
-  @tab.pointer_up()
-}
-
 test "the pin that stops a knob is in sight, and a click pulls it" with test_tabs {
   set_time_limit(5m)
   viewer = Viewer.still(36, pins: [(9, 9)])
   viewer.tab.click("Pin")
-  viewer.drag_down(0.0, 12.0)
+  viewer.drag((0.0, 0.0, 36.0), (12.0, 12.0, 36.0))
   viewer.look()
   expect viewer.figure("cubes") == 23_328 and viewer.is_marked(9, 9, 35)
 
@@ -98,7 +84,7 @@ test "the pin that stops a knob is in sight, and a click pulls it" with test_tab
   viewer.tab.click("Pin")
   viewer.hold_at(9.5, 9.5, 36.0, 0s)
   expect not viewer.tab.screen().contains("Unpin")
-  viewer.drag_down(9.0, 3.0)
+  viewer.drag((9.0, 9.0, 36.0), (12.0, 12.0, 36.0))
   viewer.look()
   expect viewer.figure("cubes") == 23_363 and viewer.has_handle_at(12.0, 12.0)
 }
@@ -122,7 +108,7 @@ test "a slip near a knob changes nothing, and a drag from there moves it just as
   viewer.tab.pointer_up()
   expect viewer.shows("Star", 23_328)
 
-  viewer.drag_down(15.0, 1.0)
+  viewer.drag((15.0, 15.0, 36.0), (16.0, 16.0, 36.0))
   viewer.look()
   expect viewer.figure("cubes") == 23_377 and viewer.has_handle_at(13.0, 13.0)
 }

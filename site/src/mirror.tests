@@ -25,8 +25,9 @@ fn changes(before: Pile, after: Pile) -> List<Stack> {
   stacks_where(before, stack => before.height(stack) != after.height(stack))
 }
 
-// A pavement at Still that has reached Pinwheel, and then this shape. Recent is empty.
-fn lopsided(shape: Shape, side: Side) -> Viewer {
+// A pavement at Still that has reached Pinwheel, and then this shape. That leaves its stacks
+// lopsided, and Recent empty.
+fn by_way_of_pinwheel(shape: Shape, side: Side) -> Viewer {
   viewer = Viewer.still(side)
   viewer.reach("Pinwheel")
   viewer.reach(shape.label)
@@ -35,7 +36,7 @@ fn lopsided(shape: Shape, side: Side) -> Viewer {
 
 test "the lopsided hexagon is mirrored once, and comes back from Recent" {
   set_time_limit(5m)
-  viewer = lopsided(:hexagon, 12)
+  viewer = by_way_of_pinwheel(:hexagon, 12)
   tab = viewer.tab
   before = pattern_in(tab)
   tab.click("Mirror")
@@ -56,7 +57,7 @@ test "the lopsided hexagon is mirrored once, and comes back from Recent" {
 
 test "the M key mirrors a kept pattern, which stays in the album and out of Recent" {
   set_time_limit(5m)
-  viewer = lopsided(:hexagon, 12)
+  viewer = by_way_of_pinwheel(:hexagon, 12)
   tab = viewer.tab
   tab.click("Keep")
   tab.press("m")
@@ -67,7 +68,7 @@ test "the M key mirrors a kept pattern, which stays in the album and out of Rece
 
 test "a mirrored heart keeps its outline, look and colors, and can be shared and drawn" {
   set_time_limit(5m)
-  viewer = lopsided(:heart, 36)
+  viewer = by_way_of_pinwheel(:heart, 36)
   tab = viewer.tab
   expect viewer.shows("Heart", 24_177)
   for button in ["Ribbons", "Dusk", "Mirror", "Save drawing"] { tab.click(button) }
@@ -144,7 +145,7 @@ test "mirroring takes a knob or a stream from the pointer, which can then press 
 
 test "a pinwheel is refused, and boils on" {
   set_time_limit(5m)
-  viewer = lopsided(:pinwheel, 12)
+  viewer = by_way_of_pinwheel(:pinwheel, 12)
   tab = viewer.tab
   tab.click("Boil")
   tab.click("Mirror")
@@ -156,7 +157,7 @@ test "a pinwheel is refused, and boils on" {
 
 test "a refusal leaves the tour, and a shape that's on its way, to carry on" {
   set_time_limit(5m)
-  viewer = lopsided(:pinwheel, 12)
+  viewer = by_way_of_pinwheel(:pinwheel, 12)
   tab = viewer.tab
   tab.click("Hexagon")
   tab.click("Mirror")
@@ -169,30 +170,24 @@ test "a refusal leaves the tour, and a shape that's on its way, to carry on" {
   expect tab.is_checked("Tour") and is_on(tab, "Boil")
 }
 
-// Drags a knob from one point of the room to another, once any earlier message has gone.
-fn drag(viewer: Viewer, from: (F64, F64, F64), to: (F64, F64, F64)) {
-  wait(4s)
-  viewer.point_at(from.0, from.1, from.2)
-  viewer.tab.pointer_down()
-  viewer.point_at(to.0, to.1, to.2)
-  viewer.tab.pointer_up()
-}
-
+// Each wait lets the last message go.
 test "an outline that's made by the knobs is refused unless its bites match" {
   set_time_limit(5m)
   viewer = Viewer.still(12)
   tab = viewer.tab
   tab.click("Pin")
-  drag(viewer, (0.0, 12.0, 0.0), (4.0, 12.0, 4.0))
+  viewer.drag((0.0, 12.0, 0.0), (4.0, 12.0, 4.0))
   tab.click("Mirror")
   expect tab.is_visible(refusal) and viewer.figure("cubes") == 865
 
-  drag(viewer, (12.0, 0.0, 0.0), (12.0, 4.0, 4.0))
+  wait(4s)
+  viewer.drag((12.0, 0.0, 0.0), (12.0, 4.0, 4.0))
   before = pattern_in(tab)
   tab.click("Mirror")
   expect not tab.is_visible(refusal) and viewer.figure("cubes") == 866 and pattern_in(tab) == before
 
-  drag(viewer, (0.0, 0.0, 12.0), (4.0, 2.0, 12.0))
+  wait(4s)
+  viewer.drag((0.0, 0.0, 12.0), (4.0, 2.0, 12.0))
   tab.click("Mirror")
   expect tab.is_visible(refusal)
 }
@@ -200,7 +195,7 @@ test "an outline that's made by the knobs is refused unless its bites match" {
 // (5, 2) would rise to its twin's 12. (2, 11) is on the left, and (7, 4) matches its twin.
 test "a pin whose stack would change refuses a mirroring and is marked, and no other pin does" {
   set_time_limit(5m)
-  viewer = lopsided(:hexagon, 12)
+  viewer = by_way_of_pinwheel(:hexagon, 12)
   tab = viewer.tab
   tab.click("Pin")
   for (x, y, z) in [(5.5, 2.5, 10.0), (2.5, 11.5, 4.0), (7.5, 4.5, 6.0)] {
@@ -230,7 +225,7 @@ test "a pin whose stack would change refuses a mirroring and is marked, and no o
 
 test "the picture shows a mirroring at once" {
   set_time_limit(20m)
-  viewer = lopsided(:hexagon, 12)
+  viewer = by_way_of_pinwheel(:hexagon, 12)
   viewer.tab.click("Boundary")
   viewer.settle()
   expect viewer.count_cubes() == 864

@@ -1,3 +1,17 @@
+import ./dice { Dice }
+
+// An outline with a random bite at each corner. With `often_widest`, about half of the bites' edges
+// are as long as they can be.
+pub fn any_outline(side: Side, edit dice: Dice, often_widest: Bool = false) -> Outline {
+  limit = if often_widest { side } else { side / 2 + 1 }
+  var outline = Outline.hexagon(side)
+  for corner in Corner.all {
+    outline = outline.with_bite(corner, dice.below(limit), dice.below(limit))
+  }
+
+  outline
+}
+
 // The limits of the stacks of a small room, a row for each x, as in "0-4".
 fn limits(outline: Outline) -> List<Text> {
   List.filled_by(outline.side, x => {

@@ -1,5 +1,5 @@
 import ./dice { Dice }
-import ./outline { Stack }
+import ./outline { Stack, any_outline }
 import ./shapes { Shape }
 import ./shuffle { shuffle }
 
@@ -25,12 +25,7 @@ test "the heart's code never changes, and nor do the numbers of the looks and th
 
 // A shuffled pattern with any bites, pins, look and colors.
 pub fn scrambled(side: Side, seed: u32) -> Pattern {
-  var dice = Dice(seed), outline = Outline.hexagon(side)
-  for corner in Corner.all {
-    outline = outline.with_bite(corner, dice.below(side / 2 + 1), dice.below(side / 2 + 1))
-  }
-
-  var pile = Pile.sloped(outline)
+  var dice = Dice(seed), pile = Pile.sloped(any_outline(side, edit dice))
   _ = shuffle(edit pile, edit dice, 10 * side * side)
   for _ in 0..dice.below(side * side + 1) {
     pile.set_pin(Stack { x: dice.below(side), y: dice.below(side) }, true)

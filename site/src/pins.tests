@@ -1,7 +1,7 @@
 import test_tabs { wait }
 import ./dice { Dice }
 import ./hand { Hand }
-import ./outline { Corner }
+import ./outline { any_outline }
 import ./shuffle { shake }
 import ./tiling { tile_at }
 import ./viewer { Viewer }
@@ -20,14 +20,14 @@ test "a pin that a bite has hidden is neither drawn nor found" {
 
 // Which stacks an outline would change is found by giving it to a copy that has no pins.
 test "the marked pins are those whose stacks a refused outline would change" (seed: u32) {
-  var dice = Dice(seed), world = World(any_outline(edit dice), :still, seed)
+  var dice = Dice(seed), world = World(any_outline(8, edit dice), :still, seed)
   world.start_shaking()
   world.step(0.5)
   var unpinned = copy world.pile
   stacks = List.filled_by(64, at => Stack { x: at / 8, y: at % 8 }).filter(_ => dice.below(4) == 0)
   for stack in stacks { pin(edit world, stack) }
 
-  (before, goal) = (copy world.pile, any_outline(edit dice))
+  (before, goal) = (copy world.pile, any_outline(8, edit dice))
   _ = if dice.below(2) == 0 { world.reshape(goal, 8) } else { world.glide(goal, 0.3) }
   expect unpinned.reshape(goal)
   in_way = stacks.filter(stack => unpinned.height(stack) != before.height(stack))
@@ -37,14 +37,8 @@ test "the marked pins are those whose stacks a refused outline would change" (se
     == in_way.map(stack => top_of(stack, before.height(stack)))
 }
 
-fn any_outline(edit dice: Dice) -> Outline {
-  var outline = Outline.hexagon(8)
-  for corner in Corner.all {
-    outline = outline.with_bite(corner, dice.below(5), dice.below(5))
-  }
-
-  outline
-}
+// The place that shows the point (x, y, z) of the room.
+fn place_at(x: F32, y: F32, z: F32) -> Vec2 { vec2((x - y) * 0.866, (x + y) / 2 - z) }
 
 test "a click on the top of any stack means that stack, and then finds its pin" {
   side = each(12, 24)
@@ -52,8 +46,7 @@ test "a click on the top of any stack means that stack, and then finds its pin" 
   _ = shake(edit pile, edit dice, 20_000)
   for at in 0..side * side {
     stack = Stack { x: at / side, y: at % side }
-    (x, y, z) = (F32(stack.x) + 0.6, F32(stack.y) + 0.35, F32(pile.height(stack)))
-    place = vec2((x - y) * 0.866, (x + y) / 2 - z)
+    place = place_at(F32(stack.x) + 0.6, F32(stack.y) + 0.35, F32(pile.height(stack)))
     expect stack_near(pile, place) == stack and pin_near(pile, place) is none
     pile.set_pin(stack, true)
     expect pin_near(pile, place) == stack
@@ -62,9 +55,6 @@ test "a click on the top of any stack means that stack, and then finds its pin" 
 
   expect stack_near(pile, vec2(F32(side) + 3, 0)) is none
 }
-
-// The place that shows the point (x, y, z) of the room.
-fn place_at(x: F32, y: F32, z: F32) -> Vec2 { vec2((x - y) * 0.866, (x + y) / 2 - z) }
 
 // Clicks with the Pin tool, and returns the stacks that were pinned or unpinned by that.
 fn click(edit world: World, place: Vec2) -> List<Stack> {
@@ -156,10 +146,7 @@ test "a quick stroke pins every stack on its way, and Unpin frees them" with tes
   set_time_limit(5m)
   viewer = Viewer.boiling(12)
   viewer.tab.click("Pin")
-  viewer.point_at(3.5, 8.5, 6.0)
-  viewer.tab.pointer_down()
-  viewer.point_at(8.5, 3.5, 6.0)
-  viewer.tab.pointer_up()
+  viewer.drag((3.5, 8.5, 6.0), (8.5, 3.5, 6.0))
   viewer.tab.click("Unpin 6")
   expect not viewer.tab.screen().contains("Unpin")
 }

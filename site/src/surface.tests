@@ -13,12 +13,11 @@ table normal_of(face: Face) -> Vec3 {
   :top   => vec3(0, 0, 1)
 }
 
-fn lopsided(side: Side) -> Outline { Outline.hexagon(side).with_bite(:top, 3, 5) }
-
 test "at rest, each triangle is drawn as the tile that's proved to cover it" {
   set_time_limit(2m)
   side = each(12, 24, 36, 48)
-  outlines = Shape.all.map(shape => shape.outline(side)) + [lopsided(side)]
+  outlines =
+    Shape.all.map(shape => shape.outline(side)) + [Outline.hexagon(side).with_bite(:top, 3, 5)]
   var pile = Pile.sloped(outlines[each(0..7)]), dice = Dice(1), spots = Spots()
   _ = shuffle(edit pile, edit dice, 20_000)
   spots.load(Glimpses(pile))

@@ -131,6 +131,13 @@ pub fn Viewer.hold_at(self, x: F64, y: F64, z: F64, time: Duration) {
   @tab.pointer_up()
 }
 
+pub fn Viewer.drag(self, from: (F64, F64, F64), to: (F64, F64, F64)) {
+  @point_at(from.0, from.1, from.2)
+  @tab.pointer_down()
+  @point_at(to.0, to.1, to.2)
+  @tab.pointer_up()
+}
+
 pub fn Viewer.color_at(self, x: F64, y: F64, z: F64) -> TestColor {
   (across, down) = @pixel_of(x, y, z)
   @tab.color_at(css("canvas"), across, down)
