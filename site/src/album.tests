@@ -2,7 +2,7 @@ import test_tabs { BrowserTab, css, open_tab, role, wait }
 import ./dice { Dice }
 import ./outline { Stack }
 import ./pattern { code_without_stairs, heart, heart_code, plain, scrambled }
-import ./viewer { Viewer, is_on, link_from, pattern_in, rests_at, still_without_gpu }
+import ./viewer { Viewer, figure, is_on, link_from, pattern_in, rests_at, still_without_gpu }
 
 with test_tabs
 
@@ -193,7 +193,7 @@ test "a double click opens a pattern exactly, and removes only one" {
   expect tab.bounding_box(card).x > tab.bounding_box(css(".stage")).x
   tab.double_click(card)
   wait(1s)
-  expect tab.texts(css("#cubes")) == ["1,024"]
+  expect figure(tab, "cubes") == 1024
 
   tab.click("Album")
   tab.double_click(bin)
@@ -216,9 +216,9 @@ test "the largest pattern, with 1,152 pins, is kept and sent in mid-boil" {
   tab.click("Boil")
   wait(300ms)
   tab.click("Keep")
-  (link, taken, moves) = (link_from(tab), pattern_in(tab), viewer.figure("moves"))
+  (link, taken, moves) = (link_from(tab), pattern_in(tab), figure(tab, "moves"))
   wait(200ms)
-  expect is_on(tab, "Boil") and viewer.figure("moves") > moves and pattern_in(tab) != taken
+  expect is_on(tab, "Boil") and figure(tab, "moves") > moves and pattern_in(tab) != taken
 
   friend = open_tab(link, browser: "friend")
   expect rests_at(friend, taken) and friend.is_visible("Unpin 1152")

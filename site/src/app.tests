@@ -1,5 +1,5 @@
 import test_tabs { TestColor, open_tab, wait }
-import ./viewer { Viewer, hue_of }
+import ./viewer { Viewer, figure, hue_of }
 
 with test_tabs
 
@@ -53,8 +53,8 @@ test "after shuffling, the picture and the panel both still have every cube" {
   viewer.tab.click("Boundary")
   wait(5s)
   viewer.settle()
-  expect viewer.figure("moves") > 100_000 and 5 < viewer.figure("frozen") < 40
-  expect viewer.figure("cubes") == 864
+  expect figure(viewer.tab, "moves") > 100_000 and 5 < figure(viewer.tab, "frozen") < 40
+  expect figure(viewer.tab, "cubes") == 864
   expect viewer.count_cubes() == 864
   expect viewer.thread_height() is none
 }
@@ -64,15 +64,15 @@ test "a still pavement stays as it is, even if the GPU is lost for a while" {
   viewer = Viewer.boiling(12)
   wait(1s)
   viewer.settle()
-  (before, moves) = (viewer.middle(), viewer.figure("moves"))
+  (before, moves) = (viewer.middle(), figure(viewer.tab, "moves"))
   viewer.tab.lose_gpu(missing_for: 1s)
   wait(5s)
   viewer.look()
-  expect viewer.middle() == before and viewer.figure("moves") == moves
+  expect viewer.middle() == before and figure(viewer.tab, "moves") == moves
 
   viewer.tab.click("Drip")
   wait(2s)
-  expect moves < viewer.figure("moves") < moves + 60
+  expect moves < figure(viewer.tab, "moves") < moves + 60
 }
 
 test "Shake rearranges a still pavement, and keeps its cubes" {
@@ -83,7 +83,7 @@ test "Shake rearranges a still pavement, and keeps its cubes" {
   viewer.tab.click("Shake")
   wait(2s)
   viewer.settle()
-  expect viewer.middle() != before and viewer.figure("cubes") == 864
+  expect viewer.middle() != before and figure(viewer.tab, "cubes") == 864
 }
 
 // These points go along a joint between the tiles of the blue corner.

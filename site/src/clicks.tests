@@ -1,6 +1,6 @@
 import test_tabs { BoundingBox, BrowserTab, css, open_tab, role, wait }
 import ./links { Copier, LockedClipboard }
-import ./viewer { Viewer, is_on, pattern_in, rests_at, still_without_gpu }
+import ./viewer { Viewer, figure, is_on, pattern_in, rests_at, still_without_gpu }
 
 with test_tabs
 
@@ -84,7 +84,7 @@ test "a slow double click on a card opens its pattern, and one on the pavement i
   wait(1s)
   viewer.point_at(5.5, 5.5, 7.0)
   tab.double_click(css("canvas"))
-  expect viewer.figure("cubes") == 866
+  expect figure(tab, "cubes") == 866
 }
 
 // The gap before the second press, and how long that's held. The last outlasts the page's wait.

@@ -1,16 +1,16 @@
 import test_tabs { BrowserTab, css, open_tab, role, wait }
 import ./dice { Dice }
-import ./viewer { Viewer, still_without_gpu }
+import ./viewer { Viewer, figure, is_on, still_without_gpu }
 
 with test_tabs
 
 test "the arrow keys pour and scoop a handful" {
   tab = open_tab("/")
   tab.press("up")
-  expect tab.texts(css("#cubes")) == ["23,561"]
+  expect figure(tab, "cubes") == 23_561
   tab.press("down")
   tab.press("down")
-  expect tab.texts(css("#cubes")) == ["23,095"]
+  expect figure(tab, "cubes") == 23_095
 }
 
 test "letting go of Shift before the arrow pours nothing, and an arrow that's held alone repeats" {
@@ -20,13 +20,13 @@ test "letting go of Shift before the arrow pours nothing, and an arrow that's he
     tab.key_up("shift")
     for _ in 0..3 { tab.key_repeat(arrow) }
     tab.key_up(arrow)
-    expect tab.texts(css("#cubes")) == ["23,328"]
+    expect figure(tab, "cubes") == 23_328
   }
 
   tab.key_down("up")
-  expect tab.texts(css("#cubes")) == ["23,561"]
+  expect figure(tab, "cubes") == 23_561
   tab.key_repeat("up")
-  expect tab.texts(css("#cubes")) == ["23,794"]
+  expect figure(tab, "cubes") == 23_794
 }
 
 // Keys go down and come up in any order, and also while Help is open and keeps them from the page.
@@ -54,7 +54,7 @@ test "an arrow pours or scoops just when it went down without Shift, and Shift i
       }
     }
 
-    expect tab.texts(css("#cubes")) == [cubes.with_commas()]
+    expect figure(tab, "cubes") == cubes
   }
 }
 
@@ -63,7 +63,7 @@ test "keys go round the choices, and the panel follows them" {
   for key in ["h", "l", "l", "c", "c", "c", "c", "p", "b"] { tab.press(key) }
   expect tab.texts(css("button[aria-pressed=true]")).filter(text => not text.is_empty())
     == ["Scoop", "Still", "Ribbons", "36"]
-  expect tab.attribute("Harbor", "aria-pressed") == "true"
+  expect is_on(tab, "Harbor")
   expect not tab.is_checked("Boundary")
 }
 
@@ -97,7 +97,7 @@ fn shapes_reached_past_pin(x: Int, y: Int) -> Set<Shape> {
     viewer.tab.press("o")
     wait(2s)
     for shape in Shape.all {
-      if viewer.tab.attribute(shape.label, "aria-pressed") == "true" { reached.add(shape) }
+      if is_on(viewer.tab, shape.label) { reached.add(shape) }
     }
   }
 
@@ -176,7 +176,7 @@ test "a stroke does the same by the keys as by the mouse, with each tool and on 
     }
 
     wait(1s)
-    outcomes.push((viewer.figure("cubes"), tab.texts(css("button", showing: "Unpin")).join("")))
+    outcomes.push((figure(tab, "cubes"), tab.texts(css("button", showing: "Unpin")).join("")))
   }
 
   expect outcomes[0] != (864, "") and outcomes[1] == outcomes[0]

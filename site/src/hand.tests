@@ -8,7 +8,7 @@ import ./outline { Stack, any_outline }
 import ./pins { pins_of }
 import ./plane { place_of, row_gap }
 import ./tiling { Triangle, is_paved }
-import ./viewer { Viewer, pattern_in }
+import ./viewer { Viewer, figure, pattern_in }
 
 type Gesture = press(Tool, i8, i8) | move(i8, i8) | release | pause
 
@@ -172,12 +172,12 @@ test "a tap pours one cube, and holding pours a stream, all of which are in the 
   viewer = Viewer.boiling(12)
   viewer.tab.click("Boundary")
   viewer.hold_at(3.0, 0.0, 0.0, 0s)
-  expect viewer.figure("cubes") == 865
+  expect figure(viewer.tab, "cubes") == 865
 
   viewer.hold_at(3.0, 0.0, 0.0, 2s)
   viewer.settle()
-  expect 910 < viewer.figure("cubes") < 950
-  expect viewer.count_cubes() == viewer.figure("cubes")
+  expect 910 < figure(viewer.tab, "cubes") < 950
+  expect viewer.count_cubes() == figure(viewer.tab, "cubes")
 }
 
 test "holding on the bare background or in a bite changes nothing, but a click by the rim does"
@@ -191,7 +191,7 @@ test "holding on the bare background or in a bite changes nothing, but a click b
     tab.pointer_down()
     wait(1s)
     tab.pointer_up()
-    expect viewer.figure("cubes") == 23_328
+    expect figure(tab, "cubes") == 23_328
   }
 
   viewer.reach("Heart")
@@ -199,14 +199,14 @@ test "holding on the bare background or in a bite changes nothing, but a click b
   for tool in ["Pour", "Scoop"] {
     tab.click(tool)
     viewer.hold_at(9.0, 9.0, 36.0, 1s)
-    expect viewer.figure("cubes") == 24_297 and pattern_in(tab) == heart
+    expect figure(tab, "cubes") == 24_297 and pattern_in(tab) == heart
   }
 
   tab.click("Start over with a side of 12")
   for (tool, cubes) in [("Pour", 865), ("Scoop", 864)] {
     tab.click(tool)
     Viewer { tab, side: 12 }.hold_at(6.5, 0.5, 11.0, 0s)
-    expect viewer.figure("cubes") == cubes
+    expect figure(tab, "cubes") == cubes
   }
 }
 
@@ -228,7 +228,7 @@ test "a press outside, by the mouse or the keys, ends the tour and starts no sha
   }
 
   wait(1s)
-  expect viewer.figure("cubes") == 864 and tab.count(css(".busy")) == 0
+  expect figure(tab, "cubes") == 864 and tab.count(css(".busy")) == 0
   expect not tab.is_checked("Tour")
 }
 
@@ -258,7 +258,7 @@ test "scooping empties the room to its walls and floor, and then is refused" wit
   viewer = Viewer.still(12)
   viewer.tab.click("Scoop")
   viewer.hold_at(0.0, 0.0, 0.0, 22s)
-  expect viewer.figure("cubes") == 0
+  expect figure(viewer.tab, "cubes") == 0
   expect viewer.tab.has_text(css(".toasts"), "No stack has a cube to spare.")
 
   viewer.tab.click("Boundary")

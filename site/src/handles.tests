@@ -1,6 +1,6 @@
 import test_tabs { css, wait }
 import ./outline { Bite }
-import ./viewer { Viewer }
+import ./viewer { Viewer, figure }
 
 test "dragging a corner to where a handle would be gives that handle's bite" {
   (corner, hexagon) = (Corner.all[each(0..6)], Outline.hexagon(12))
@@ -60,7 +60,7 @@ test "a handle stops at a pin, and the viewer is told why" with test_tabs {
   expect viewer.has_handle_at(4.0, 4.0)
 
   // The block of four by four lacked only the one cube at its corner.
-  expect viewer.figure("cubes") == 865
+  expect figure(viewer.tab, "cubes") == 865
 }
 
 // The top knob is at (bite, bite) on the ceiling, and a tile down the picture is a tile along each.
@@ -70,7 +70,7 @@ test "the pin that stops a knob is in sight, and a click pulls it" with test_tab
   viewer.tab.click("Pin")
   viewer.drag((0.0, 0.0, 36.0), (12.0, 12.0, 36.0))
   viewer.look()
-  expect viewer.figure("cubes") == 23_328 and viewer.is_marked(9, 9, 35)
+  expect figure(viewer.tab, "cubes") == 23_328 and viewer.is_marked(9, 9, 35)
 
   // The pin is over the middle of the knob, so this looks at its rim.
   expect viewer.has_handle_at(8.5, 9.5) and viewer.has_handle_at(9.5, 8.5)
@@ -86,7 +86,7 @@ test "the pin that stops a knob is in sight, and a click pulls it" with test_tab
   expect not viewer.tab.screen().contains("Unpin")
   viewer.drag((9.0, 9.0, 36.0), (12.0, 12.0, 36.0))
   viewer.look()
-  expect viewer.figure("cubes") == 23_363 and viewer.has_handle_at(12.0, 12.0)
+  expect figure(viewer.tab, "cubes") == 23_363 and viewer.has_handle_at(12.0, 12.0)
 }
 
 test "the Pin tool reaches a stack that's two and a half tiles from a knob" with test_tabs {
@@ -110,7 +110,7 @@ test "a slip near a knob changes nothing, and a drag from there moves it just as
 
   viewer.drag((15.0, 15.0, 36.0), (16.0, 16.0, 36.0))
   viewer.look()
-  expect viewer.figure("cubes") == 23_377 and viewer.has_handle_at(13.0, 13.0)
+  expect figure(viewer.tab, "cubes") == 23_377 and viewer.has_handle_at(13.0, 13.0)
 }
 
 test "the keys too move a knob only as far as the cursor has gone" with test_tabs {
@@ -120,5 +120,5 @@ test "the keys too move a knob only as far as the cursor has gone" with test_tab
   wait(1s)
   for _ in 0..42 { viewer.tab.press("shift+up") }
   for key in ["g", "shift+down", "shift+down", "g"] { viewer.tab.press(key) }
-  expect viewer.figure("cubes") == 23_377
+  expect figure(viewer.tab, "cubes") == 23_377
 }

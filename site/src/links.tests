@@ -1,7 +1,7 @@
 import test_tabs { css, open_tab, wait }
 import ./album { cubes_in }
 import ./pattern { code_without_stairs, heart, heart_code, plain, scrambled }
-import ./viewer { Viewer, is_on, link_from, pattern_in, rests_at }
+import ./viewer { Viewer, figure, is_on, link_from, pattern_in, rests_at }
 
 with test_tabs
 
@@ -32,7 +32,7 @@ fn bad_codes() -> List<Text> {
 
 test "a new tab refuses a bad link, and boils the usual hexagon" {
   tab = open_tab("/#{bad_codes()[each(0..5)]}")
-  expect tab.is_visible(refusal) and is_on(tab, "Boil") and tab.texts(css("#cubes")) == ["23,328"]
+  expect tab.is_visible(refusal) and is_on(tab, "Boil") and figure(tab, "cubes") == 23_328
 }
 
 // The Scoop tool would be forgotten if the page were loaded again.
@@ -68,7 +68,7 @@ test "a link that's pasted after arriving with a query leaves the work in Recent
   expect rests_at(tab, plain(:hexagon, 12)) and cubes_in(tab, "recent") == [872, 880, 23_328]
 
   tab.reload()
-  expect tab.texts(css("#cubes")) == ["23,328"] and cubes_in(tab, "recent").is_empty()
+  expect figure(tab, "cubes") == 23_328 and cubes_in(tab, "recent").is_empty()
 }
 
 test "a link that has gained a query opens, and then so does the link without it" {
@@ -94,7 +94,7 @@ test "however the page was reached, pasting its own link keeps the work, time af
     tab.press(key)
     tab.visit("/" + (link.cut('/').1 else panic("the link has no path")))
     recent.insert(0, cubes)
-    expect tab.texts(css("#cubes")) == ["864"] and cubes_in(tab, "recent") == recent
+    expect figure(tab, "cubes") == 864 and cubes_in(tab, "recent") == recent
   }
 }
 

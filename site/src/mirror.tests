@@ -5,7 +5,7 @@ import ./drawing { key_of }
 import ./outline { Side, Stack }
 import ./pile { Pile }
 import ./shapes { Shape }
-import ./viewer { Viewer, is_on, link_from, pattern_in, rests_at }
+import ./viewer { Viewer, figure, is_on, link_from, pattern_in, rests_at }
 
 with test_tabs
 
@@ -61,9 +61,9 @@ test "the M key mirrors a kept pattern, which stays in the album and out of Rece
   tab = viewer.tab
   tab.click("Keep")
   tab.press("m")
-  expect viewer.figure("cubes") == 872 and cubes_in(tab, "recent").is_empty()
+  expect figure(tab, "cubes") == 872 and cubes_in(tab, "recent").is_empty()
   open_from(tab, "album", 1)
-  expect viewer.figure("cubes") == 864
+  expect figure(tab, "cubes") == 864
 }
 
 test "a mirrored heart keeps its outline, look and colors, and can be shared and drawn" {
@@ -84,6 +84,8 @@ test "a boiling butterfly is mirrored as it stands, and its halves part when it 
   viewer.reach("Butterfly")
   tab.click("Boil")
   wait(5s)
+
+  // This many moves may be rounded to millions, which `figure` can't read.
   moves = tab.texts(css("#moves"))
   tab.click("Mirror")
   mirrored = pattern_in(tab).pile
@@ -134,7 +136,7 @@ test "mirroring takes a knob or a stream from the pointer, which can then press 
   viewer.point_at(0.0, 0.0, each(12.0, 3.0))
   tab.pointer_down()
   tab.press("m")
-  mirrored = viewer.figure("cubes")
+  mirrored = figure(tab, "cubes")
   viewer.point_at(5.0, 5.0, 12.0)
   wait(1s)
   tab.pointer_up()
@@ -149,9 +151,9 @@ test "a pinwheel is refused, and boils on" {
   tab = viewer.tab
   tab.click("Boil")
   tab.click("Mirror")
-  moves = viewer.figure("moves")
+  moves = figure(tab, "moves")
   wait(1s)
-  expect tab.is_visible(refusal) and is_on(tab, "Boil") and viewer.figure("moves") > moves
+  expect tab.is_visible(refusal) and is_on(tab, "Boil") and figure(tab, "moves") > moves
   expect viewer.shows("Pinwheel", 864) and cubes_in(tab, "recent").is_empty()
 }
 
@@ -178,13 +180,13 @@ test "an outline that's made by the knobs is refused unless its bites match" {
   tab.click("Pin")
   viewer.drag((0.0, 12.0, 0.0), (4.0, 12.0, 4.0))
   tab.click("Mirror")
-  expect tab.is_visible(refusal) and viewer.figure("cubes") == 865
+  expect tab.is_visible(refusal) and figure(tab, "cubes") == 865
 
   wait(4s)
   viewer.drag((12.0, 0.0, 0.0), (12.0, 4.0, 4.0))
   before = pattern_in(tab)
   tab.click("Mirror")
-  expect not tab.is_visible(refusal) and viewer.figure("cubes") == 866 and pattern_in(tab) == before
+  expect not tab.is_visible(refusal) and figure(tab, "cubes") == 866 and pattern_in(tab) == before
 
   wait(4s)
   viewer.drag((0.0, 0.0, 12.0), (4.0, 2.0, 12.0))

@@ -1,7 +1,7 @@
 import test_tabs { css, open_tab, wait }
 import ./album { cubes_in, open_from, tab_with_full_album }
 import ./pattern { heart_code, plain }
-import ./viewer { is_on, rests_at }
+import ./viewer { figure, is_on, rests_at }
 
 with test_tabs
 
@@ -58,5 +58,5 @@ test "at 390 wide, a full album fits, and its last pattern and Recent can be rea
   open_from(tab, "album", 24)
   expect rests_at(tab, plain(:hexagon, 12)) and cubes_in(tab, "recent") == [1056]
   open_from(tab, "recent", 1)
-  expect tab.texts(css("#cubes")) == ["1,056"]
+  expect figure(tab, "cubes") == 1056
 }

@@ -4,7 +4,7 @@ import ./hand { Hand }
 import ./outline { any_outline }
 import ./shuffle { shake }
 import ./tiling { tile_at }
-import ./viewer { Viewer }
+import ./viewer { Viewer, figure }
 import ./world { World, pin }
 
 test "a pin that a bite has hidden is neither drawn nor found" {
@@ -131,7 +131,7 @@ test "a pin stands on its stack, which keeps its height while the rest are scoop
   viewer.tab.click("Scoop")
   viewer.hold_at(0.0, 0.0, 0.0, 18s)
   viewer.settle()
-  expect viewer.figure("cubes") == 8 * 5 * 6
+  expect figure(viewer.tab, "cubes") == 8 * 5 * 6
   expect viewer.hue_at(7.5, 4.5, 6.7) == :white and viewer.hue_at(7.75, 4.25, 6.0) == :dark
   expect viewer.hue_at(8.0, 4.5, 5.5) == :blue and viewer.hue_at(7.5, 5.0, 5.5) == :red
 

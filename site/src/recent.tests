@@ -2,7 +2,7 @@ import test_tabs { css, open_tab, wait }
 import ./album { cubes_in, open_from, remove_at, tab_with_full_album }
 import ./outline { Stack }
 import ./pattern { heart, heart_code, plain }
-import ./viewer { Viewer, pattern_in, rests_at, still_without_gpu }
+import ./viewer { Viewer, figure, pattern_in, rests_at, still_without_gpu }
 
 with test_tabs
 
@@ -79,7 +79,7 @@ test "a pattern that's put back in an album which has filled up goes first in Re
   expect cubes_in(tab, "recent") == [864]
   expect tab.is_visible("Your album is full, so this is first in Recent instead.")
   expect cubes_in(tab, "album") == List.filled_by(24, k => 1056 - 8 * k)
-  expect tab.texts(css("#cubes")) == ["1,056"]
+  expect figure(tab, "cubes") == 1056
   open_from(tab, "recent", 1)
   expect rests_at(tab, plain(:hexagon, 12))
 }

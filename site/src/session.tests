@@ -1,5 +1,5 @@
 import test_tabs { css, open_blank_tab, open_tab, role, wait }
-import ./viewer { Viewer }
+import ./viewer { Viewer, figure, is_on }
 
 with test_tabs
 
@@ -27,7 +27,7 @@ test "a shape that's chosen is still reached if the pace changes on the way" {
   viewer.tab.click("Heart")
   wait(300ms)
   viewer.settle()
-  expect viewer.tab.attribute("Heart", "aria-pressed") == "true"
+  expect is_on(viewer.tab, "Heart")
   expect viewer.hue_at(4.5, 4.5, 12.0) == :dark
 }
 
@@ -48,14 +48,14 @@ test "no tool or key keeps a chosen shape from being reached, but taking hold of
     }
 
     wait(1s)
-    expect tab.attribute(role(:button, chosen), "aria-pressed") == "true"
+    expect is_on(tab, role(:button, chosen))
   }
 
   tab.click(role(:button, "Hexagon"))
   wait(300ms)
   viewer.hold_at(12.0, 12.0, 0.0, 0s)
   wait(1s)
-  expect tab.attribute(role(:button, "Hexagon"), "aria-pressed") == "false"
+  expect not is_on(tab, role(:button, "Hexagon"))
 }
 
 test "starting over gives up a shape that's on its way" {
@@ -76,7 +76,7 @@ test "the tour gives up a shape that's on its way" {
   viewer.tab.click("Trefoil")
   wait(200ms)
   viewer.tab.click("Tour")
-  expect viewer.tab.attribute("Trefoil", "aria-pressed") == "false"
+  expect not is_on(viewer.tab, "Trefoil")
   for _ in 0..5 {
     viewer.look()
     expect viewer.hue_at(10.9, 10.35, 0.0) != :dark
@@ -93,13 +93,13 @@ test "a pin outlasts the buttons, the keys and the tour, and refuses only a shap
   viewer = Viewer.still(12, pins: [(3, 4)])
   tab = viewer.tab
   for shape in ["Pinwheel", "Star", "Pinwheel", "Heart"] {
-    expect not tab.screen().contains("A pinned stack is in the way.")
+    expect not viewer.is_told_of_pin()
     tab.click(shape)
     wait(2s)
-    expect tab.attribute(shape, "aria-pressed") == if shape == "Heart" { "false" } else { "true" }
+    expect is_on(tab, shape) == (shape != "Heart")
   }
 
-  expect tab.screen().contains("A pinned stack is in the way.")
+  expect viewer.is_told_of_pin()
   for key in ["t", "t", "up", "s", "down"] {
     tab.press(key)
     wait(1s)
@@ -112,7 +112,7 @@ test "a pin outlasts the buttons, the keys and the tour, and refuses only a shap
   wait(2s)
   tab.click("Scoop")
   viewer.hold_at(0.0, 0.0, 0.0, 20s)
-  expect viewer.figure("cubes") == 4 * 5 * 10
+  expect figure(tab, "cubes") == 4 * 5 * 10
 }
 
 test "a stream stops when the pointer is let go, or when the pavement starts over" {
@@ -121,25 +121,25 @@ test "a stream stops when the pointer is let go, or when the pavement starts ove
   viewer.point_at(3.0, 0.0, 0.0)
   viewer.tab.pointer_down()
   wait(1s)
-  expect viewer.figure("cubes") > 870
+  expect figure(viewer.tab, "cubes") > 870
 
   viewer.tab.pointer_up()
-  stopped_at = viewer.figure("cubes")
+  stopped_at = figure(viewer.tab, "cubes")
   wait(1s)
-  expect viewer.figure("cubes") == stopped_at
+  expect figure(viewer.tab, "cubes") == stopped_at
 
   viewer.tab.pointer_down()
   viewer.tab.press_in("Start over with a side of 12", "enter")
   wait(1s)
-  expect viewer.figure("cubes") == 864
+  expect figure(viewer.tab, "cubes") == 864
 }
 
 test "someone who asks for less motion starts at a drip" {
   tab = open_blank_tab()
   tab.set_reduced_motion(true)
   tab.visit("/")
-  expect tab.attribute("Drip", "aria-pressed") == "true"
-  expect open_tab("/", browser: "other").attribute("Boil", "aria-pressed") == "true"
+  expect is_on(tab, "Drip")
+  expect is_on(open_tab("/", browser: "other"), "Boil")
 }
 
 test "on a phone, the pavement is above the controls and nothing spills over" {

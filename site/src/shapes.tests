@@ -1,5 +1,5 @@
 import test_tabs { css, wait }
-import ./viewer { Hue, Viewer }
+import ./viewer { Hue, Viewer, figure, is_on }
 
 test "a heart's icon has a notch at the top" {
   expect Shape.heart.icon().starts_with("-5.2,-9.0 ")
@@ -14,7 +14,7 @@ test "a shape's button bites the corners that it should, and Hexagon mends them"
   wait(2s)
   viewer.settle()
   expect viewer.corners() == [:gold, :dark, :blue, :dark, :red, :dark]
-  expect viewer.tab.attribute("Trefoil", "aria-pressed") == "true"
+  expect is_on(viewer.tab, "Trefoil")
 
   viewer.tab.click("Hexagon")
   wait(2s)
@@ -68,7 +68,7 @@ test "a shape stops where it is if a pin that's set on the way refuses it" with 
   wait(400ms)
   viewer.hold_at(5.5, 5.5, 7.0, 0s)
   wait(2s)
-  expect viewer.is_told_of_pin() and viewer.figure("cubes") == 864
+  expect viewer.is_told_of_pin() and figure(viewer.tab, "cubes") == 864
   expect viewer.tab.count(css("[aria-label=Outline] [aria-pressed=true]")) == 0
 
   viewer.look()

@@ -1,6 +1,6 @@
 import test_tabs { css, wait }
 import ./outline { Outline, Stack }
-import ./viewer { Viewer }
+import ./viewer { Viewer, figure, is_on }
 import ./world { pin }
 
 // Each stop whose caption shows, with the outline and the cubes at its end, once round.
@@ -75,7 +75,7 @@ test "the tour has a caption, and a touch ends it" with test_tabs {
   viewer.tab.click("Tour")
   wait(6s)
   expect viewer.tab.texts(css(".caption")) == ["One bite bends the circle into a heart."]
-  expect viewer.figure("cubes") == 933 and viewer.figure("moves") > 0
+  expect figure(viewer.tab, "cubes") == 933 and figure(viewer.tab, "moves") > 0
 
   viewer.hold_at(3.0, 0.0, 0.0, 0s)
   expect not viewer.tab.is_checked("Tour") and viewer.tab.count(css(".caption")) == 0
@@ -130,5 +130,5 @@ test "choosing a shape that's refused ends the tour, but not the shape that it h
   viewer.tab.click("Heart")
   wait(1500ms)
   expect viewer.is_told_of_pin() and not viewer.tab.is_checked("Tour")
-  expect viewer.tab.attribute("Trefoil", "aria-pressed") == "true"
+  expect is_on(viewer.tab, "Trefoil")
 }

@@ -75,19 +75,29 @@ pub fn pattern_in(tab: BrowserTab) -> Pattern {
 }
 
 pub fn is_on(tab: BrowserTab, button: Str) -> Bool {
-  tab.attribute(button, "aria-pressed") == "true"
+  pressed = tab.attribute(button, "aria-pressed")
+  expect pressed == "true" or pressed == "false"
+  pressed == "true"
+}
+
+// The panel's count of "cubes", "moves" or "frozen", which has to be written with its commas.
+pub fn figure(tab: BrowserTab, name: Str) -> Int {
+  shown = tab.texts(css("#{name}"))
+  number = shown.join("").replace(",", "").replace("%", "").to_int() else panic("not a number")
+  expect shown == [number.with_commas() + if name == "frozen" { "%" } else { "" }]
+  number
 }
 
 // Whether the page is as a pattern that's opened leaves it.
 pub fn rests_at(tab: BrowserTab, pattern: Pattern) -> Bool {
   pattern_in(tab) == pattern
     and is_on(tab, "Still")
-    and tab.texts(css("#moves")) == ["0"]
+    and figure(tab, "moves") == 0
     and tab.count(css(".caption")) == 0
 }
 
 pub fn Viewer.shows(self, shape: Str, cubes: Int) -> Bool {
-  @tab.attribute(shape, "aria-pressed") == "true" and @figure("cubes") == cubes
+  is_on(@tab, shape) and figure(@tab, "cubes") == cubes
 }
 
 pub fn Viewer.is_told_of_pin(self) -> Bool {
@@ -99,11 +109,6 @@ pub fn Viewer.settle(self) {
   @tab.click("Still")
   wait(1600ms)
   @look()
-}
-
-pub fn Viewer.figure(self, name: Str) -> Int {
-  shown = @tab.texts(css("#{name}")).join("")
-  shown.replace(",", "").replace("%", "").to_int() else panic("not a number")
 }
 
 pub fn Viewer.look(self) {
