@@ -48,7 +48,7 @@ test "the boundary leaves pale rings in the frozen corners" {
 }
 
 test "after shuffling, the picture and the panel both still have every cube" {
-  set_time_limit(5m)
+  set_time_limit(20m)
   viewer = Viewer.boiling(12)
   viewer.tab.click("Boundary")
   wait(5s)

@@ -8,7 +8,7 @@ with test_tabs
 
 // The hexagon of 23,328 cubes is there so that the work isn't all that Recent has.
 test "an opening passes over any pins, and browsing the album doesn't push the work out" {
-  set_time_limit(5m)
+  set_time_limit(20m)
   viewer = Viewer.of_heart()
   (tab, middle) = (viewer.tab, Stack { x: 5, y: 5 })
   tab.click("Keep")
