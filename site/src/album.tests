@@ -142,6 +142,39 @@ test "a tab that missed another's write neither loses it nor overfills the album
   expect cubes_in(tab, "album") == [899] + List.filled_by(23, k => 1040 - 8 * k)
 }
 
+test "only the last removal can be put back, and only for ten seconds" {
+  tab = still_without_gpu(12)
+  tab.resize(1000, 700)
+  for key in ["k", "up", "k"] { tab.press(key) }
+  expect cubes_in(tab, "album") == [872, 864]
+  for _ in 0..2 {
+    remove_at(tab, 1)
+    wait(1s)
+  }
+
+  expect tab.count(role(:button, "Put it back")) == 1
+  tab.click("Put it back")
+  expect cubes_in(tab, "album") == [864]
+
+  remove_at(tab, 1)
+  tab.hover(css("canvas"))
+  wait(9s)
+  expect tab.is_visible("Put it back")
+  wait(2s)
+  expect not tab.is_visible("Put it back")
+  expect cubes_in(tab, "album").is_empty() and cubes_in(tab, "recent").is_empty()
+}
+
+test "a full storage leaves a pattern that's kept again where it was" {
+  tab = still_without_gpu(12)
+  for key in ["k", "up", "k"] { tab.press(key) }
+  open_from(tab, "album", 2)
+  tab.set_storage_full(true)
+  tab.click("Keep")
+  expect tab.is_visible("Kept already, but this browser wouldn't move it to the front.")
+  expect figure(tab, "cubes") == 864 and cubes_in(tab, "album") == [872, 864]
+}
+
 test "the keys alone open a pattern, remove it and put it back" {
   tab = open_tab("/#{heart_code}")
   for key in ["k", "up"] { tab.press(key) }

@@ -1,6 +1,7 @@
 import test_tabs { BrowserTab, css, open_tab, role, wait }
+import ./album { cubes_in }
 import ./dice { Dice }
-import ./viewer { Viewer, figure, is_on, still_without_gpu }
+import ./viewer { Viewer, figure, is_on, messages_in, still_without_gpu }
 
 with test_tabs
 
@@ -56,6 +57,36 @@ test "an arrow pours or scoops just when it went down without Shift, and Shift i
 
     expect figure(tab, "cubes") == cubes
   }
+}
+
+fn hold_through_repeats(tab: BrowserTab, key: Str) {
+  tab.key_down(key)
+  for _ in 0..3 { tab.key_repeat(key) }
+  tab.key_up(key)
+}
+
+test "X and K act once, however long they're held" {
+  tab = still_without_gpu(12)
+  hold_through_repeats(tab, "x")
+  expect figure(tab, "cubes") == 865
+  hold_through_repeats(tab, "k")
+  expect messages_in(tab) == ["Kept. It's first in your album."] and cubes_in(tab, "album") == [865]
+}
+
+test "the handful that fills the room says so, and the next ones add no cube or message" {
+  set_time_limit(2m)
+  tab = still_without_gpu(12)
+  tab.press("x")
+  for _ in 0..107 { tab.press("up") }
+  expect figure(tab, "cubes") == 1721 and messages_in(tab).is_empty()
+  for _ in 0..3 {
+    tab.press("up")
+    expect figure(tab, "cubes") == 1728
+    expect messages_in(tab) == ["No stack has room for another cube."]
+  }
+
+  tab.press("down")
+  expect figure(tab, "cubes") == 1720
 }
 
 test "keys go round the choices, and the panel follows them" {

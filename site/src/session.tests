@@ -1,5 +1,8 @@
 import test_tabs { css, open_blank_tab, open_tab, role, wait }
-import ./viewer { Viewer, figure, is_on }
+import ./album { open_from }
+import ./outline { Stack }
+import ./pattern { plain }
+import ./viewer { Viewer, figure, is_on, pattern_in, rests_at }
 
 with test_tabs
 
@@ -56,6 +59,65 @@ test "no tool or key keeps a chosen shape from being reached, but taking hold of
   viewer.hold_at(12.0, 12.0, 0.0, 0s)
   wait(1s)
   expect not is_on(tab, role(:button, "Hexagon"))
+}
+
+test "starting over keeps every choice, and opening keeps just the tool and the Boundary switch" {
+  set_time_limit(5m)
+  viewer = Viewer.still(24, pins: [(5, 5)])
+  tab = viewer.tab
+  for button in ["Scoop", "Tiles", "Dusk", "Boundary", "Drip", "Start over with a side of 12"] {
+    tab.click(button)
+  }
+
+  expect figure(tab, "cubes") == 864 and pattern_in(tab).pile.pin_count() == 0
+  expect ["Scoop", "Tiles", "Dusk", "Drip"].all(button => is_on(tab, button))
+  expect not tab.is_checked("Boundary")
+
+  tab.click("Cubes")
+  open_from(tab, "recent", 1)
+  expect figure(tab, "cubes") == 6912 and tab.is_visible("Unpin 1")
+  expect pattern_in(tab).pile.is_pinned(Stack { x: 5, y: 5 })
+  expect ["Scoop", "Tiles", "Dusk", "Still"].all(button => is_on(tab, button))
+  expect not tab.is_checked("Boundary")
+}
+
+test "the tour outlasts a shake, a look and starting over, and a pace ends it and the shake" {
+  set_time_limit(5m)
+  viewer = Viewer.still(36)
+  tab = viewer.tab
+  tab.click("Tour")
+  wait(1s)
+  for button in ["Shake", "Ribbons", "Start over with a side of 12"] { tab.click(button) }
+  wait(6s)
+  expect tab.is_checked("Tour") and viewer.shows("Heart", 933)
+  expect tab.texts(css(".caption")) == ["One bite bends the circle into a heart."]
+
+  tab.click("Shake")
+  expect tab.is_checked("Tour") and tab.count(css(".busy")) == 1
+  tab.click("Simmer")
+  expect not tab.is_checked("Tour") and tab.count(css(".busy")) == 0
+}
+
+// The point (7, -1.5) of the ceiling is 1.3 tiles outside the outline.
+test "the right button does nothing, and only Pin reaches the pavement from outside it" {
+  set_time_limit(5m)
+  viewer = Viewer.still(12)
+  tab = viewer.tab
+  for tool in ["Pin", "Pour"] {
+    tab.click(tool)
+    tab.right_click(css("canvas"))
+    expect rests_at(tab, plain(:hexagon, 12))
+  }
+
+  viewer.hold_at(7.0, -1.5, 12.0, 0s)
+  expect figure(tab, "cubes") == 864
+  tab.click("Pin")
+  viewer.hold_at(7.0, -1.5, 12.0, 0s)
+  expect tab.is_visible("Unpin 1") and pattern_in(tab).pile.is_pinned(Stack { x: 6, y: 0 })
+
+  tab.click("Tour")
+  tab.right_click(css("canvas"))
+  expect tab.is_checked("Tour")
 }
 
 test "starting over gives up a shape that's on its way" {

@@ -112,6 +112,16 @@ test "a pavement that's started over has its own forty seconds before the tour" 
   expect viewer.tab.is_checked("Tour")
 }
 
+test "someone who asks for less motion gets no tour until they switch it on" with test_tabs {
+  set_time_limit(5m)
+  tab = Viewer(wants_less_motion: true).tab
+  tab.click("Start over with a side of 12")
+  wait(45s)
+  expect is_on(tab, "Drip") and figure(tab, "cubes") == 864 and not tab.is_checked("Tour")
+  tab.click("Tour")
+  expect is_on(tab, "Boil") and tab.is_checked("Tour")
+}
+
 test "the tour begins at the first stop that the pins allow" with test_tabs {
   set_time_limit(5m)
   viewer = Viewer.still(12, pins: [(5, 5)])

@@ -8,8 +8,14 @@ import ./pattern { Pattern, plain }
 pub data Viewer { tab: BrowserTab, side: Int = 36 }
 
 // The GPU is drawn in software, so it only draws when a test looks.
-pub fn Viewer.new(address: Str = "/", side: Int = 36, browser: Str = "tab") -> Viewer {
+pub fn Viewer.new(
+  address: Str = "/",
+  side: Int = 36,
+  browser: Str = "tab",
+  wants_less_motion: Bool = false,
+) -> Viewer {
   tab = open_blank_tab(browser)
+  if wants_less_motion { tab.set_reduced_motion(true) }
   tab.add_gpu()
   tab.resize(1000, 700)
   tab.set_frame_rate(20)
@@ -99,6 +105,8 @@ pub fn rests_at(tab: BrowserTab, pattern: Pattern) -> Bool {
 pub fn Viewer.shows(self, shape: Str, cubes: Int) -> Bool {
   is_on(@tab, shape) and figure(@tab, "cubes") == cubes
 }
+
+pub fn messages_in(tab: BrowserTab) -> List<Text> { tab.texts(css(".toast > span")) }
 
 pub fn Viewer.is_told_of_pin(self) -> Bool {
   @tab.screen().contains("A pinned stack is in the way.")
