@@ -1,19 +1,21 @@
-// The patterns that the browser keeps. Each is stored by itself, with its code in the key and its
-// rank as the value. So keeping or removing one is a single write that touches no other, whatever
-// another tab is doing, and no pattern can be there twice.
+// The album, which the browser keeps, and Recent, which lasts until a reload.
+//
+// Each pattern in the album is stored by itself, with its code in the key and its rank as the
+// value. So keeping or removing one is a single write that touches no other, whatever another tab
+// is doing, and no pattern can be there twice.
 import page
 import storage
 import widgets/toasts
 import ./entries { Entry, first_rank }
 import ./pattern { Pattern }
 import ./recent { Recent }
-import ./session
 
 // This area outlasts a browser that's killed, where :local could lose its last minute.
 const area = page.StorageArea.unsent
 const prefix = "album/"
 
 pub var entries = stored_entries()
+pub var recent = Recent()
 
 live other_tabs = storage.watch(prefix, on.outside_change: refresh())
 
@@ -27,21 +29,30 @@ fn stored_entries() -> List<Entry> {
 
 fn key_of(pattern: Pattern) -> Text { prefix + pattern.code() }
 
-pub fn has(pattern: Pattern) -> Bool { Storage.get(area, key_of(pattern)) is not none }
+fn has(pattern: Pattern) -> Bool { Storage.get(area, key_of(pattern)) is not none }
 
-table Outcome | message: Str {
-  kept        | "Kept. It's first in your album."
-  moved       | "Kept already. It's now first in your album."
-  no_room     | "Your album is full, so this wasn't kept. Remove a pattern to make room."
-  not_stored  | "This browser wouldn't store the pattern, so it wasn't kept."
-  not_moved   | "Kept already, but this browser wouldn't move it to the front."
+pub fn add_to_recent_unless_kept(pattern: Pattern) {
+  if not has(pattern) { @recent.add(pattern) }
+}
+
+type Button = keep | put_back
+type Outcome = kept | moved | not_moved | no_room | not_stored
+
+table message_of(button: Button, outcome: Outcome) -> Str {
+  _         | :kept       => "Kept. It's first in your album."
+  _         | :moved      => "Kept already. It's now first in your album."
+  _         | :not_moved  => "Kept already, but this browser wouldn't move it to the front."
+  :keep     | :no_room    => "Your album is full, so this wasn't kept. Remove a pattern to make room."
+  :keep     | :not_stored => "This browser wouldn't store the pattern, so it wasn't kept."
+  :put_back | :no_room    => "Your album is full, so this is first in Recent instead."
+  :put_back | :not_stored => "This browser wouldn't store the pattern, so it's first in Recent instead."
 }
 
 pub fn keep(pattern: Pattern) {
   // Keeping writes only this pattern's own entry, and removes nothing.
   claim before Storage.set(_, key, value) { key == key_of(pattern) and value is not none }
 
-  toasts.show(put_first(pattern).message)
+  toasts.show(message_of(:keep, put_first(pattern)))
   refresh()
 }
 
@@ -81,15 +92,7 @@ fn put_back(pattern: Pattern) {
   // Like Keep, it writes only this pattern's own entry, and removes nothing.
   claim before Storage.set(_, key, value) { key == key_of(pattern) and value is not none }
 
-  toasts.show(put_back_message(put_first(pattern)))
+  toasts.show(message_of(:put_back, put_first(pattern)))
   refresh()
-  session.remember(pattern)
-}
-
-fn put_back_message(outcome: Outcome) -> Str {
-  match outcome {
-    :no_room => "Your album is full, so this is first in Recent instead."
-    :not_stored => "This browser wouldn't store the pattern, so it's first in Recent instead."
-    :kept | :moved | :not_moved => outcome.message
-  }
+  add_to_recent_unless_kept(pattern)
 }

@@ -24,7 +24,8 @@ with Copier = BrowserCopier {}
 // starting over and opening a pattern make a new world, and only the hand and the Unpin button set
 // or pull a pin.
 claim never uses World.new except [session.first_world, session.start_over]
-claim never uses World.of except [World.new, session.open]
+claim never uses World.of except [World.new, session.begin_with]
+claim never uses session.begin_with except [session.open, links.open_code]
 claim never uses World.unpin_all except [session.unpin_all]
 
 claim never uses World.set_pin_near except [

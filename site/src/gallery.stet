@@ -67,13 +67,13 @@ view Album() {
 view Recent() {
   <section id="recent">
     <header><h2>"Recent"</h2><p>"until a reload"</p></header>
-    if session.recent.patterns.is_empty() {
+    if album.recent.patterns.is_empty() {
       <p class="vacant">
         "When you open a pattern, start over or mirror, the one that you leave waits here."
       </p>
     }
     <ul>
-      for at, pattern in session.recent.patterns key pattern.code() {
+      for at, pattern in album.recent.patterns key pattern.code() {
         <li><Card pattern={pattern} name="recent pattern {at + 1}, {summary(pattern)}"/></li>
       }
     </ul>

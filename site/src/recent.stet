@@ -1,4 +1,5 @@
-// The patterns that were lately replaced, newest first.
+// The patterns that would otherwise have been lost, newest first. Each was replaced by an opening,
+// starting over or a mirroring, or couldn't be put back in the album.
 import ./pattern { Pattern }
 
 const recent_size = 6

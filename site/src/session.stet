@@ -11,7 +11,6 @@ import ./palettes { Theme }
 import ./pattern { Pattern }
 import ./plane { camera_for }
 import ./pouring { Flow }
-import ./recent { Recent }
 import ./scene { Display }
 import ./shapes { Shape }
 import ./tour { Tour }
@@ -45,8 +44,6 @@ var seconds_to_tour: F32? = if first_pace() == :boil { idle_seconds } else { non
 // This counts the fresh starts, each of which needs a clean picture.
 pub var starts = 0
 
-pub var recent = Recent()
-
 pub live side = @world.pile.outline.side
 pub live shape = if @goal is not none { @goal } else { @current_shape }
 live current_shape = Shape.all.first_where(one => one.outline(@side) == @world.pile.outline)
@@ -67,33 +64,28 @@ pub fn pattern() -> Pattern {
 }
 
 pub fn start_over(new_side: Side) {
+  album.add_to_recent_unless_kept(pattern())
   replace_world(World(Outline.hexagon(new_side), @world.pace, new_seed()))
   if @seconds_to_tour is not none { @seconds_to_tour = idle_seconds }
 }
 
 pub fn open(opened: Pattern) {
+  album.add_to_recent_unless_kept(pattern())
+  begin_with(opened)
+}
+
+// A link that the page loads with comes straight here, as nobody has seen the pavement before it.
+pub fn begin_with(opened: Pattern) {
   replace_world(World.of(opened.pile, :still, new_seed()))
   @display = Display { ..@display, look: opened.look, theme: opened.theme }
   take_over()
 }
 
-// Nobody has seen the pavement that this replaces.
-pub fn begin_with(opened: Pattern) {
-  open(opened)
-  @recent = Recent()
-}
-
 fn replace_world(take fresh: World) {
-  remember(pattern())
   @world = fresh
   @hand.leave()
   (@holder, @cursor, @goal) = (none, none, none)
   @starts += 1
-}
-
-// Sees that a pattern which would otherwise be lost is in the album or in Recent.
-pub fn remember(left: Pattern) {
-  if not album.has(left) { @recent.add(left) }
 }
 
 fn take_over() { (@tour, @seconds_to_tour) = (none, none) }
@@ -139,7 +131,7 @@ pub fn mirror() {
   refusal = @world.mirror()
   report(refusal)
   if refusal is not none { return }
-  if @world.pile != before.pile { remember(before) }
+  if @world.pile != before.pile { album.add_to_recent_unless_kept(before) }
   set_pace(:still)
   let_go()
   @goal = none
