@@ -2,6 +2,7 @@
 import shading { Vec2, vec2 }
 import widgets/toasts
 import ./album
+import ./autopilot { Autopilot }
 import ./cursor { Cursor, Steps }
 import ./hand { Hand, Tool }
 import ./outline { Outline, Side }
@@ -13,12 +14,9 @@ import ./plane { camera_for }
 import ./pouring { Flow }
 import ./scene { Display }
 import ./shapes { Shape }
-import ./tour { Tour }
 import ./world { Refusal, World }
 
 pub const sides: List<Side> = [12, 24, 36, 48]
-
-const idle_seconds: F32 = 40
 
 pub var world = first_world()
 pub var tool = Tool.pour
@@ -33,19 +31,14 @@ var holder: Holder? = none
 // This is none until a key uses it, and again once the pointer is pressed.
 pub var cursor: Cursor? = none
 
-// The shape that the outline is on its way to.
-var goal: Shape? = none
-
-pub var tour: Tour? = none
-
-// The tour starts by itself when this runs out, unless the viewer has touched the pavement by then.
-var seconds_to_tour: F32? = if first_pace() == :boil { idle_seconds } else { none }
+var autopilot = Autopilot(first_pace() == :boil)
 
 // This counts the fresh starts, each of which needs a clean picture.
 pub var starts = 0
 
 pub live side = @world.pile.outline.side
-pub live shape = if @goal is not none { @goal } else { @current_shape }
+pub live tour = @autopilot.tour
+pub live shape = if @autopilot.shape is not none { @autopilot.shape } else { @current_shape }
 live current_shape = Shape.all.first_where(one => one.outline(@side) == @world.pile.outline)
 pub live lit_corner = @hand.corner(@world.pile, @tool)
 pub live is_held_by_keys = @holder == :keys
@@ -66,7 +59,7 @@ pub fn pattern() -> Pattern {
 pub fn start_over(new_side: Side) {
   album.add_to_recent_unless_kept(pattern())
   replace_world(World(Outline.hexagon(new_side), @world.pace, new_seed()))
-  if @seconds_to_tour is not none { @seconds_to_tour = idle_seconds }
+  @autopilot.restart_wait()
 }
 
 pub fn open(opened: Pattern) {
@@ -78,50 +71,41 @@ pub fn open(opened: Pattern) {
 pub fn begin_with(opened: Pattern) {
   replace_world(World.of(opened.pile, :still, new_seed()))
   @display = Display { ..@display, look: opened.look, theme: opened.theme }
-  take_over()
+  @autopilot.end_tour_and_wait()
 }
 
 fn replace_world(take fresh: World) {
   @world = fresh
+  @autopilot.end_shape()
   @hand.leave()
-  (@holder, @cursor, @goal) = (none, none, none)
+  (@holder, @cursor) = (none, none)
   @starts += 1
 }
 
-fn take_over() { (@tour, @seconds_to_tour) = (none, none) }
-
 pub fn toggle_tour() {
-  was_touring = @tour is not none
-  take_over()
-  if was_touring { return }
-  @world.set_pace(:boil)
-  (@tour, @goal) = (Tour(@world.pile), none)
+  if @tour is none { @autopilot.start_tour(edit @world) } else { @autopilot.end_tour_and_wait() }
 }
 
 pub fn set_tool(chosen: Tool) { @tool = chosen }
 
 pub fn set_pace(chosen: Pace) {
-  take_over()
+  @autopilot.end_tour_and_wait()
   @world.set_pace(chosen)
 }
 
-// If the pins refuse it, the shape that was on its way carries on, even if that was the tour's.
 pub fn set_shape(chosen: Shape) {
-  if @tour is some(under_way) { @goal = under_way.shape() }
-  take_over()
-  refusal = glide(edit @world, chosen, 0)
-  report(refusal)
-  if refusal is none { @goal = chosen }
+  report(@autopilot.choose_shape(edit @world, chosen))
+  @autopilot.end_tour_and_wait()
 }
 
 // A handful is half a percent of the room.
 pub fn flow_handful(flow: Flow) {
-  take_over()
+  @autopilot.end_tour_and_wait()
   report(@world.flow(flow, Vec2.zero(), @side.pow(3) / 200))
 }
 
 pub fn shake() {
-  @seconds_to_tour = none
+  @autopilot.end_wait()
   @world.start_shaking()
 }
 
@@ -132,9 +116,10 @@ pub fn mirror() {
   report(refusal)
   if refusal is not none { return }
   if @world.pile != before.pile { album.add_to_recent_unless_kept(before) }
-  set_pace(:still)
+  @world.set_pace(:still)
+  @autopilot.end_tour_and_wait()
+  @autopilot.end_shape()
   let_go()
-  @goal = none
 }
 
 pub fn unpin_all() { @world.unpin_all() }
@@ -154,24 +139,8 @@ pub fn advance(seconds: F32) {
   claim never uses World.set_pin_near
 
   report(@hand.hold(edit @world, seconds))
-  if @goal is some(wanted) { glide_toward(wanted, seconds) }
-  if edit @tour is some(under_way) { under_way.advance(edit @world, seconds) }
-  if @seconds_to_tour is some(left) {
-    if left > seconds { @seconds_to_tour = left - seconds } else { toggle_tour() }
-  }
-
+  report(@autopilot.advance(edit @world, seconds))
   @world.step(seconds)
-}
-
-fn glide_toward(wanted: Shape, seconds: F32) {
-  refusal = glide(edit @world, wanted, seconds)
-  report(refusal)
-  if refusal is not none or @world.pile.outline == wanted.outline(@side) { @goal = none }
-}
-
-// The prover can't follow a var, so this takes the world as a parameter.
-fn glide(edit gliding: World, wanted: Shape, seconds: F32) -> Refusal? {
-  gliding.glide(wanted.outline(gliding.pile.outline.side), seconds)
 }
 
 fn place_under(event: PointerEvent) -> Vec2 {
@@ -228,12 +197,12 @@ pub fn click_cursor() {
 }
 
 fn press_at(place: Vec2, presser: Holder) {
-  take_over()
+  @autopilot.end_tour_and_wait()
   @holder = presser
   report(@hand.press(edit @world, place, @tool))
 
   // A shape that's still on its way would pull against the knob.
-  if @lit_corner is not none { @goal = none }
+  if @lit_corner is not none { @autopilot.end_shape() }
 }
 
 fn point_at(place: Vec2) { report(@hand.move_to(edit @world, place)) }
