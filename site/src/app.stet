@@ -14,6 +14,7 @@ import ./gallery { Gallery }
 import ./hand { Hand }
 import ./links { BrowserCopier, Copier, LinkToCopy }
 import ./panel { Panel }
+import ./pointing
 import ./scene { Scene }
 import ./session
 import ./world { World }
@@ -29,10 +30,10 @@ claim never uses session.begin_with except [session.open, links.open_code]
 claim never uses World.unpin_all except [session.unpin_all]
 
 claim never uses World.set_pin_near except [
-  session.press,
-  session.point,
-  session.toggle_hold,
-  session.move_cursor,
+  pointing.press,
+  pointing.point,
+  pointing.toggle_hold,
+  pointing.move_cursor,
 ]
 
 // Only a knob goes partway to an outline that the pins refuse.
@@ -89,14 +90,14 @@ view Page() {
         role="img"
         aria-label="A pavement of diamond tiles in three colors, with solid corners around a shuffled middle"
         on.mount={@screen = element}
-        on.pointerdown={if not clicks.is_second_press(event) { session.press(event) }}
-        on.pointermove={session.point(event)}
-        on.pointerup={session.release(event)}
-        on.pointercancel={session.leave(event)}
-        on.pointerleave={session.leave(event)}
+        on.pointerdown={if not clicks.is_second_press(event) { pointing.press(event) }}
+        on.pointermove={pointing.point(event)}
+        on.pointerup={pointing.release(event)}
+        on.pointercancel={pointing.leave(event)}
+        on.pointerleave={pointing.leave(event)}
       ></canvas>
-      if session.cursor is some(cursor) {
-        <CursorRing cursor={cursor} side={session.side} is_held={session.is_held_by_keys}/>
+      if pointing.cursor is some(cursor) {
+        <CursorRing cursor={cursor} side={session.side} is_held={pointing.is_held_by_keys}/>
       }
       if @has_gpu == false { <p class="notice">"This page needs WebGPU."</p> }
       if session.tour is some(tour) { <p class="caption" role="status">{tour.caption()}</p> }

@@ -7,6 +7,7 @@ import ./hand { Tool }
 import ./held_keys { went_down_without_shift }
 import ./paint { Look }
 import ./palettes { Theme }
+import ./pointing
 import ./session
 import ./shapes { Shape }
 
@@ -43,12 +44,12 @@ pub fn hear(key: KeyEvent) {
   match (@listener.press(key, commands) else return) {
     :pour => if went_down_without_shift(key.key) { session.flow_handful(:pour) }
     :scoop => if went_down_without_shift(key.key) { session.flow_handful(:scoop) }
-    :left => session.move_cursor(-1, 0)
-    :right => session.move_cursor(1, 0)
-    :up => session.move_cursor(0, -1)
-    :down => session.move_cursor(0, 1)
-    :click => if not key.repeat { session.click_cursor() }
-    :hold => if not key.repeat { session.toggle_hold() }
+    :left => pointing.move_cursor(-1, 0)
+    :right => pointing.move_cursor(1, 0)
+    :up => pointing.move_cursor(0, -1)
+    :down => pointing.move_cursor(0, 1)
+    :click => if not key.repeat { pointing.click_cursor() }
+    :hold => if not key.repeat { pointing.toggle_hold() }
     :next_tool => session.set_tool(after(session.tool, Tool.all))
     :next_shape => session.set_shape(next_shape())
     :pause => session.set_pace(if session.world.pace == :still { :boil } else { :still })

@@ -33,6 +33,7 @@ test "what the keys hold is let go by starting over or by the mouse, but not by 
   expect tab.count(css(".cursor.held")) == 1
 
   tab.click(each("Start over with a side of 12", css("canvas")))
+  expect tab.count(css(".cursor")) == 0
   tab.press("shift+left")
   expect tab.count(css(".cursor")) == 1 and tab.count(css(".cursor.held")) == 0
 }

@@ -42,6 +42,8 @@ pub type Hand {
 
 pub fn Hand.new() -> Hand { Hand {} }
 
+pub fn Hand.is_pressed(self) -> Bool { @grip is not :open }
+
 // The corner that the hand holds, or that a press with this tool would take hold of.
 pub fn Hand.corner(self, pile: Pile, tool: Tool) -> Corner? {
   match @grip {

@@ -1,16 +1,14 @@
 // The world that's on show, and what the viewer has chosen.
-import shading { Vec2, vec2 }
+import shading { Vec2 }
 import widgets/toasts
 import ./album
 import ./autopilot { Autopilot }
-import ./cursor { Cursor, Steps }
 import ./hand { Hand, Tool }
 import ./outline { Outline, Side }
 import ./pace { Pace }
 import ./paint { Look }
 import ./palettes { Theme }
 import ./pattern { Pattern }
-import ./plane { camera_for }
 import ./pouring { Flow }
 import ./scene { Display }
 import ./shapes { Shape }
@@ -22,18 +20,10 @@ pub var world = first_world()
 pub var tool = Tool.pour
 pub var display = Display {}
 
-type Holder = pointer(id: Int) | keys
-
-// The hand has one holder at a time, so that a second finger doesn't jerk it about.
 var hand = Hand()
-var holder: Holder? = none
-
-// This is none until a key uses it, and again once the pointer is pressed.
-pub var cursor: Cursor? = none
-
 var autopilot = Autopilot(first_pace() == :boil)
 
-// This counts the fresh starts, each of which needs a clean picture.
+// This counts the new worlds. Each gets a clean picture, puts the cursor away and closes the album.
 pub var starts = 0
 
 pub live side = @world.pile.outline.side
@@ -41,7 +31,7 @@ pub live tour = @autopilot.tour
 pub live shape = if @autopilot.shape is not none { @autopilot.shape } else { @current_shape }
 live current_shape = Shape.all.first_where(one => one.outline(@side) == @world.pile.outline)
 pub live lit_corner = @hand.corner(@world.pile, @tool)
-pub live is_held_by_keys = @holder == :keys
+pub live is_pressed = @hand.is_pressed()
 pub live pin_count = @world.pile.pin_count()
 
 pub fn first_world() -> World { World(Outline.hexagon(36), first_pace(), new_seed()) }
@@ -78,7 +68,6 @@ fn replace_world(take fresh: World) {
   @world = fresh
   @autopilot.end_shape()
   @hand.leave()
-  (@holder, @cursor) = (none, none)
   @starts += 1
 }
 
@@ -119,7 +108,7 @@ pub fn mirror() {
   @world.set_pace(:still)
   @autopilot.end_tour_and_wait()
   @autopilot.end_shape()
-  let_go()
+  @hand.release()
 }
 
 pub fn unpin_all() { @world.unpin_all() }
@@ -143,74 +132,19 @@ pub fn advance(seconds: F32) {
   @world.step(seconds)
 }
 
-fn place_under(event: PointerEvent) -> Vec2 {
-  size = vec2(F32(max(event.width, 1.0)), F32(max(event.height, 1.0)))
-  camera = camera_for(@side, size.x / size.y)
-  camera.top_left + vec2(F32(event.x), F32(event.y)) / size * camera.size
-}
-
-// The mouse can take the hand from the keys, so that it can always stop a stream.
-pub fn press(event: PointerEvent) {
-  if event.button != 0 or @holder is some(:pointer(_)) { return }
-  @cursor = none
-  press_at(place_under(event), :pointer(event.id))
-}
-
-pub fn point(event: PointerEvent) {
-  if is_followed(event) { point_at(place_under(event)) }
-}
-
-pub fn release(event: PointerEvent) {
-  if is_followed(event) { let_go() }
-}
-
-pub fn leave(event: PointerEvent) {
-  if not is_followed(event) { return }
-  @holder = none
-  @hand.leave()
-}
-
-fn is_followed(event: PointerEvent) -> Bool { @holder is none or @holder == :pointer(event.id) }
-
-pub fn move_cursor(across: Steps, down: Steps) {
-  if @holder is some(:pointer(_)) { return }
-  moved = (@cursor else Cursor()).moved(across, down, @side)
-  @cursor = moved
-  point_at(moved.place())
-}
-
-pub fn toggle_hold() {
-  match @holder {
-    none => {
-      shown = @cursor else Cursor()
-      @cursor = shown
-      press_at(shown.place(), :keys)
-    }
-    some(:keys) => let_go()
-    some(:pointer(_)) => {}
-  }
-}
-
-pub fn click_cursor() {
-  toggle_hold()
-  if @is_held_by_keys { let_go() }
-}
-
-fn press_at(place: Vec2, presser: Holder) {
-  @autopilot.end_tour_and_wait()
-  @holder = presser
+pub fn press_at(place: Vec2) {
   report(@hand.press(edit @world, place, @tool))
+  @autopilot.end_tour_and_wait()
 
   // A shape that's still on its way would pull against the knob.
   if @lit_corner is not none { @autopilot.end_shape() }
 }
 
-fn point_at(place: Vec2) { report(@hand.move_to(edit @world, place)) }
+pub fn point_at(place: Vec2) { report(@hand.move_to(edit @world, place)) }
 
-fn let_go() {
-  @holder = none
-  @hand.release()
-}
+pub fn let_go() { @hand.release() }
+
+pub fn take_hand_away() { @hand.leave() }
 
 fn report(refusal: Refusal?) {
   if refusal is some(reason) { explain(reason) }
