@@ -1,6 +1,8 @@
-// The world that's on show, and what the viewer has chosen.
+// The world that's on show, and each thing that the viewer can do to it.
+//
+// An action that ends something says so by `@autopilot.end_…`, or by `@hand.release` or `leave`. A
+// shake belongs to the world, so it ends with that, or when the pace is set.
 import shading { Vec2 }
-import widgets/toasts
 import ./album
 import ./autopilot { Autopilot }
 import ./hand { Hand, Tool }
@@ -10,6 +12,7 @@ import ./paint { Look }
 import ./palettes { Theme }
 import ./pattern { Pattern }
 import ./pouring { Flow }
+import ./refusals
 import ./scene { Display }
 import ./shapes { Shape }
 import ./world { Refusal, World }
@@ -82,6 +85,7 @@ pub fn set_pace(chosen: Pace) {
   @world.set_pace(chosen)
 }
 
+// The tour ends last, since a refusal leaves its shape to be finished.
 pub fn set_shape(chosen: Shape) {
   report(@autopilot.choose_shape(edit @world, chosen))
   @autopilot.end_tour_and_wait()
@@ -147,7 +151,7 @@ pub fn let_go() { @hand.release() }
 pub fn take_hand_away() { @hand.leave() }
 
 fn report(refusal: Refusal?) {
-  if refusal is some(reason) { explain(reason) }
+  if refusal is some(reason) { refusals.explain(reason) }
   if refusal == :pinned { time_marks() }
 }
 
@@ -156,12 +160,4 @@ action time_marks() {
 
   await sleep(3s)
   @world.clear_marks()
-}
-
-// An edit that's held is refused in every frame, but one toast at a time is enough.
-action explain(refusal: Refusal) {
-  skip if running for refusal
-
-  toasts.show(refusal.message, duration: 3s)
-  await sleep(3s)
 }

@@ -25,12 +25,8 @@ const shake_seconds: F32 = 4
 // A slow device shuffles less, where catching up would only make its next frame slower still.
 const most_tries_per_frame = 120_000
 
-pub table Refusal | message: Str {
-  full            | "No stack has room for another cube."
-  empty           | "No stack has a cube to spare."
-  pinned          | "A pinned stack is in the way."
-  lopsided        | "This outline isn't the same on both sides."
-}
+// Why an edit wasn't made.
+pub type Refusal = full | empty | pinned | lopsided
 
 // `refused` is an edit that was lately asked for, and the pins in its way are marked.
 // `unseen_sweeps` counts the shuffling since the last glimpse.
