@@ -90,7 +90,7 @@ view Page() {
         role="img"
         aria-label="A pavement of diamond tiles in three colors, with solid corners around a shuffled middle"
         on.mount={@screen = element}
-        on.pointerdown={if not clicks.is_second_press(event) { pointing.press(event) }}
+        on.pointerdown={pointing.press(event)}
         on.pointermove={pointing.point(event)}
         on.pointerup={pointing.release(event)}
         on.pointercancel={pointing.leave(event)}

@@ -127,6 +127,15 @@ test "wherever a click closes any dialog, a second one changes nothing that the 
   }
 }
 
+test "a message can be pressed at once after a click closes the album" {
+  tab = still_without_gpu(12)
+  for target in ["Keep", "Album", css("#album .remove"), "Close", "Put it back"] {
+    tab.click(target)
+  }
+
+  expect tab.stored_keys(:unsent).size == 1
+}
+
 test "only a click that closes a dialog makes the page wait, and the keys never have to" {
   tab = open_tab("/")
   for target in ["Album", css("#recent h2")] { tab.click(target) }

@@ -21,8 +21,9 @@ task make_way {
   @is_open = false
 }
 
-// By the second click of a double click, another card may have moved under the pointer.
-fn is_first_click(event: PointerEvent) -> Bool { event.click_count <= 1 }
+// A double click on a card or its bin counts once, since by its second click another card may have
+// moved under the pointer. The album is still open then, so clicks.stet has no say in it.
+fn is_repeat(click: PointerEvent) -> Bool { click.click_count > 1 }
 
 pub view Gallery() {
   if @is_open {
@@ -54,7 +55,7 @@ view Album() {
           <button
             class="plain remove"
             aria-label="Remove {name}"
-            on.click={if is_first_click(event) { album.remove(entry.pattern) }}
+            on.click={if not is_repeat(event) { album.remove(entry.pattern) }}
           >
             <Icon name={icons.trash}/>
           </button>
@@ -88,7 +89,7 @@ view Card(pattern: Pattern, name: Str) {
   <button
     class="plain open"
     aria-label="Open {name}"
-    on.click={if is_first_click(event) { session.open(pattern) }}
+    on.click={if not is_repeat(event) { session.open(pattern) }}
   >
     <Miniature pattern={pattern}/>
     <span>"Side {pattern.pile.outline.side}"</span>

@@ -2,7 +2,6 @@
 import browser
 import icons { Icon }
 import ./album
-import ./clicks
 import ./commands { open_help }
 import ./drawing { drawing_of }
 import ./gallery { open_gallery }
@@ -15,7 +14,7 @@ import ./session
 import ./shapes { Shape }
 
 pub view Panel() {
-  <aside on.mount={clicks.shield(element)}>
+  <aside>
     <header>
       <h1>"The Frozen Corners"</h1>
       <p>

@@ -1,5 +1,6 @@
 // The pointer and the keyboard's cursor, which take turns to move the hand.
 import shading { Vec2, vec2 }
+import ./clicks
 import ./cursor { Cursor, Steps }
 import ./plane { camera_for }
 import ./session
@@ -25,7 +26,7 @@ task put_cursor_away {
 
 // The mouse can take the hand from the keys, so that it can always stop a stream.
 pub fn press(event: PointerEvent) {
-  if event.button != 0 or @holder is some(:pointer(_)) { return }
+  if event.button != 0 or clicks.is_stray(event) or @holder is some(:pointer(_)) { return }
   (@cursor, @last_presser) = (none, :pointer(event.id))
   session.press_at(place_under(event))
 }
