@@ -11,26 +11,30 @@ import ./pointing
 import ./session
 import ./shapes { Shape }
 
-table Order  | keys: Str     | label: Str {
-  pour       | "up"          | "Pour in a handful"
-  scoop      | "down"        | "Scoop out a handful"
-  left       | "shift+left"  | "Move the cursor left"
-  right      | "shift+right" | "Move the cursor right"
-  up         | "shift+up"    | "Move the cursor up"
-  down       | "shift+down"  | "Move the cursor down"
-  click      | "x"           | "Click at the cursor"
-  hold       | "g"           | "Hold at the cursor, or let go"
-  next_tool  | "h"           | "Next hand"
-  next_shape | "o"           | "Next outline"
-  pause      | "p"           | "Pause or boil"
-  shake      | "s"           | "Shake"
-  mirror     | "m"           | "Mirror the left half onto the right"
-  next_look  | "l"           | "Next look"
-  next_theme | "c"           | "Next colors"
-  boundary   | "b"           | "Show or hide the boundary"
-  tour       | "t"           | "Start or stop the tour"
-  keep       | "k"           | "Keep the pattern in the album"
-  help       | "?"           | "Help"
+// What a key does while it's held. The up and down arrows also move the cursor, with Shift, so
+// letting go of Shift first mustn't turn their repeats into handfuls.
+type WhenHeld = repeats | acts_once | repeats_if_unshifted
+
+table Order    | keys: Str     | when_held: WhenHeld   | label: Str {
+  pour         | "up"          | :repeats_if_unshifted | "Pour in a handful"
+  scoop        | "down"        | :repeats_if_unshifted | "Scoop out a handful"
+  cursor_left  | "shift+left"  | :repeats              | "Move the cursor left"
+  cursor_right | "shift+right" | :repeats              | "Move the cursor right"
+  cursor_up    | "shift+up"    | :repeats              | "Move the cursor up"
+  cursor_down  | "shift+down"  | :repeats              | "Move the cursor down"
+  click        | "x"           | :acts_once            | "Click at the cursor"
+  hold         | "g"           | :acts_once            | "Hold at the cursor, or let go"
+  next_tool    | "h"           | :repeats              | "Next hand"
+  next_shape   | "o"           | :repeats              | "Next outline"
+  pause        | "p"           | :repeats              | "Pause or boil"
+  shake        | "s"           | :repeats              | "Shake"
+  mirror       | "m"           | :acts_once            | "Mirror the left half onto the right"
+  next_look    | "l"           | :repeats              | "Next look"
+  next_theme   | "c"           | :repeats              | "Next colors"
+  boundary     | "b"           | :repeats              | "Show or hide the boundary"
+  tour         | "t"           | :repeats              | "Start or stop the tour"
+  keep         | "k"           | :acts_once            | "Keep the pattern in the album"
+  help         | "?"           | :repeats              | "Help"
 }
 
 const commands = Order.all.map(order => Command { id: order, label: order.label, keys: order.keys })
@@ -41,25 +45,36 @@ var shows_help = false
 pub fn open_help() { @shows_help = true }
 
 pub fn hear(key: KeyEvent) {
-  match (@listener.press(key, commands) else return) {
-    :pour => if went_down_without_shift(key.key) { session.flow_handful(:pour) }
-    :scoop => if went_down_without_shift(key.key) { session.flow_handful(:scoop) }
-    :left => pointing.move_cursor(-1, 0)
-    :right => pointing.move_cursor(1, 0)
-    :up => pointing.move_cursor(0, -1)
-    :down => pointing.move_cursor(0, 1)
-    :click => if not key.repeat { pointing.click_cursor() }
-    :hold => if not key.repeat { pointing.toggle_hold() }
+  order = @listener.press(key, commands) else return
+  is_meant = match order.when_held {
+    :repeats => true
+    :acts_once => not key.repeat
+    :repeats_if_unshifted => went_down_without_shift(key.key)
+  }
+
+  if is_meant { carry_out(order) }
+}
+
+fn carry_out(order: Order) {
+  match order {
+    :pour => session.flow_handful(:pour)
+    :scoop => session.flow_handful(:scoop)
+    :cursor_left => pointing.move_cursor(-1, 0)
+    :cursor_right => pointing.move_cursor(1, 0)
+    :cursor_up => pointing.move_cursor(0, -1)
+    :cursor_down => pointing.move_cursor(0, 1)
+    :click => pointing.click_cursor()
+    :hold => pointing.toggle_hold()
     :next_tool => session.set_tool(after(session.tool, Tool.all))
     :next_shape => session.set_shape(next_shape())
     :pause => session.set_pace(if session.world.pace == :still { :boil } else { :still })
     :shake => session.shake()
-    :mirror => if not key.repeat { session.mirror() }
+    :mirror => session.mirror()
     :next_look => session.set_look(after(session.display.look, Look.all))
     :next_theme => session.set_theme(after(session.display.theme, Theme.all))
     :boundary => session.toggle_boundary()
     :tour => session.toggle_tour()
-    :keep => if not key.repeat { album.keep(session.pattern()) }
+    :keep => album.keep(session.pattern())
     :help => open_help()
   }
 }
