@@ -16,7 +16,7 @@ html, body { height: 100%; background: #0b1020; }
 main { display: grid; grid-template: 100dvh / 20.5rem 1fr; }
 .stage { position: relative; grid-area: 1 / 2; min-width: 0; }
 .stage canvas { position: absolute; inset: 0; width: 100%; height: 100%; touch-action: none; cursor: crosshair; }
-.stage.on-handle canvas { cursor: grab; }
+.stage.on-knob canvas { cursor: grab; }
 .cursor { position: absolute; inset: 0; width: 100%; height: 100%; pointer-events: none; filter: drop-shadow(0 0 1px black) drop-shadow(0 0 2px black); }
 .cursor circle { fill: none; stroke: white; stroke-width: 0.008; }
 .cursor.held circle { fill: #ffffff80; }

@@ -85,7 +85,7 @@ view Page() {
     on.pointerup={clicks.hear_release(event)}
   >
     <Panel/>
-    <div class="stage" class.on-handle={session.lit_corner is not none}>
+    <div class="stage" class.on-knob={session.lit_corner is not none}>
       <canvas
         role="img"
         aria-label="A pavement of diamond tiles in three colors, with solid corners around a shuffled middle"

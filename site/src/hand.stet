@@ -1,6 +1,6 @@
 // What the viewer's pointer does to the world.
 import shading { Vec2, mix, saturate }
-import ./handles { corner_near, corners_around, dragged, handle_of }
+import ./knobs { corner_near, corners_around, dragged, knob_place }
 import ./outline { Corner, Outline, longest_side }
 import ./pile { Pile, has_only_pinned, keeps_pinned_heights, keeps_pins }
 import ./pins { pin_at, pin_drawn_at }
@@ -62,7 +62,7 @@ pub fn Hand.press(edit self, edit world: World, place: Vec2, tool: Tool) -> Refu
     :flowing(flow) => tool == if flow == :pour { :pour } else { :scoop }
     :pinning(_) => tool == :pin
     :dragging(corner) => identical(world.pile, old world.pile)
-      and identical(@to_knob, handle_of(world.pile.outline, corner) - place)
+      and identical(@to_knob, knob_place(world.pile.outline, corner) - place)
   }
 
   // Away from the pavement, Pour and Scoop change nothing, and take hold of nothing but a knob.
@@ -82,11 +82,11 @@ pub fn Hand.press(edit self, edit world: World, place: Vec2, tool: Tool) -> Refu
 
   self = Hand { place, grip: grip_at(world.pile, place, tool), last_stitch: place, owed_cubes: 1 }
   if @grip is :pinning(is_pinned) { world.set_pin_near(place, is_pinned) }
-  if @grip is :dragging(corner) { @to_knob = handle_of(world.pile.outline, corner) - place }
+  if @grip is :dragging(corner) { @to_knob = knob_place(world.pile.outline, corner) - place }
   @hold(edit world, 0)
 }
 
-// Any tool can drag a handle, but Pin has to be able to get at the stacks and pins beside one.
+// Any tool can drag a knob, but Pin has to be able to get at the stacks and pins beside one.
 fn corner_at(pile: Pile, place: Vec2, tool: Tool) -> Corner? {
   reach = F32(pile.outline.side) / (if tool == :pin { 20 } else { 10 })
   corner = try corner_near(pile.outline, place, reach)

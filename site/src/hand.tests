@@ -3,7 +3,7 @@ import shading { direction, vec2 }
 import test_tabs { css, wait }
 import ./cursor { Cursor }
 import ./dice { Dice }
-import ./handles { corners_around, handle_of }
+import ./knobs { corners_around, knob_place }
 import ./outline { Stack, any_outline }
 import ./pins { pins_of }
 import ./plane { place_of, row_gap }
@@ -12,7 +12,7 @@ import ./viewer { Viewer, figure, pattern_in }
 
 type Gesture = press(Tool, i8, i8) | move(i8, i8) | release | pause
 
-// Gestures reach well outside the pavement, and onto its handles.
+// Gestures reach well outside the pavement, and onto its knobs.
 test "whatever a hand does, a stack keeps its height for as long as it's pinned" (
   gestures: List<Gesture>,
 ) {
@@ -52,7 +52,7 @@ test "around any knob, a press means the pin or the knob that's seen there, and 
   (outline, corner) = bitten_once(edit dice)
   side = outline.side
   var world = World(outline, :still, seed)
-  knob = handle_of(outline, corner)
+  knob = knob_place(outline, corner)
   for _ in 0..4 { world.set_pin_near(around(knob, 2, edit dice), true) }
 
   var place = knob
@@ -134,10 +134,10 @@ test "a knob moves as far as the pointer has, wherever it was taken hold of" (se
   (outline, corner) = bitten_once(edit dice)
   side = outline.side
   var world = World(outline, :still, seed), goal = outline
-  pressed = around(handle_of(outline, corner), F32(side) * 0.07, edit dice)
+  pressed = around(knob_place(outline, corner), F32(side) * 0.07, edit dice)
   _ = hand.press(edit world, pressed, :pour)
   for k in 0..4 {
-    moved = handle_of(goal, corner) - handle_of(outline, corner)
+    moved = knob_place(goal, corner) - knob_place(outline, corner)
     _ = hand.move_to(edit world, pressed + moved + direction(dice.fraction() * tau) / 3)
     expect world.pile.outline == goal
     if k == 0 { expect world.pile == Pile.sloped(outline) }
@@ -149,7 +149,7 @@ test "a knob moves as far as the pointer has, wherever it was taken hold of" (se
 test "a step of the cursor takes a knob to a nearest place, wherever it was taken hold of" {
   (corner, (across, down)) = (Corner.all[each(0..6)], each((1, 0), (-1, 0), (0, 1), (0, -1)))
   outline = Outline.hexagon(36).with_bite(corner, each(1, 9, 17), each(3, 14))
-  (start, knob) = (World(outline, :still, 1), handle_of(outline, corner))
+  (start, knob) = (World(outline, :still, 1), knob_place(outline, corner))
   on_knob = Cursor().moved(
     (knob.x / row_gap).round().to_int_clamped(-36, 36),
     (knob.y * 2).round().to_int_clamped(-72, 72),
@@ -161,7 +161,7 @@ test "a step of the cursor takes a knob to a nearest place, wherever it was take
     _ = hand.press(edit world, pressed.place(), :pour)
     moved = pressed.moved(across, down, 36).place()
     _ = hand.move_to(edit world, moved)
-    expect (handle_of(world.pile.outline, corner) - knob - (moved - pressed.place())).length()
+    expect (knob_place(world.pile.outline, corner) - knob - (moved - pressed.place())).length()
       < 0.51
   }
 }

@@ -5,7 +5,7 @@ import math { tau }
 import shading { Vec2, vec3 }
 import ./backdrop { brass }
 import ./drawing { hex_of }
-import ./handles { corners_around }
+import ./knobs { corners_around }
 import ./paint { Look, Paint, grout }
 import ./pattern { Pattern }
 import ./pins { pins_of }

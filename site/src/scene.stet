@@ -6,7 +6,7 @@ import shading { Rgb, Vec2, black, smoothstep, vec2 }
 import ./backdrop { backdrop_at, night }
 import ./flights { cube_color }
 import ./frontier { Frontier, climate_at, with_thread }
-import ./handles { handles_of }
+import ./knobs { knobs_of }
 import ./outline { Corner }
 import ./paint { Look, Paint }
 import ./palettes { Theme }
@@ -108,10 +108,10 @@ fn tiles_at(spots: Grid<Spot>, paint: Paint, place: Vec2, frozen: F32) -> Rgb {
 fn draw_pieces(edit pass: RenderPass, world: World, paint: Paint, lit_corner: Corner?) {
   pins = pins_of(world.pile, world.refused)
   pass.draw_quads(
-    gpu.Buffer.of(handles_of(world.pile.outline, lit_corner)),
+    gpu.Buffer.of(knobs_of(world.pile.outline, lit_corner)),
     :alpha,
-    handle => handle.quad(),
-    (pixel, handle) => handle.color_at(pixel.position_2d(), paint.pixel),
+    knob => knob.quad(),
+    (pixel, knob) => knob.color_at(pixel.position_2d(), paint.pixel),
   )
   pass.draw_quads(
     gpu.Buffer.of(pins.filter(pin => pin.is_marked)),

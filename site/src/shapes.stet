@@ -1,5 +1,5 @@
 // Some outlines that give the boundary a handsome shape.
-import ./handles { corners_around }
+import ./knobs { corners_around }
 import ./outline { Corner, Outline, Side }
 
 // Each has the same bite, in twelfths of a side, out of some of its corners.

@@ -1,4 +1,4 @@
-// The six handles by which the outline is dragged. Each sits in the crook of its corner's bite.
+// The six knobs by which the outline is dragged. Each sits in the crook of its corner's bite.
 import math { tau }
 import shading { Quad, Rgba, Vec2, direction, smoothstep }
 import ./backdrop { brass, night }
@@ -10,7 +10,7 @@ const nudge: F32 = 0.001
 // The way to a corner from the middle of the hexagon.
 pub fn toward(corner: Corner) -> Vec2 { direction((F32(Int(corner)) - 1.5) * tau / 6) }
 
-pub fn handle_of(outline: Outline, corner: Corner) -> Vec2 {
+pub fn knob_place(outline: Outline, corner: Corner) -> Vec2 {
   bite = outline.bite(corner)
   toward(corner) * F32(outline.side)
     + (toward(corner.previous()) - toward(corner)) * F32(bite.before)
@@ -24,24 +24,24 @@ pub fn corners_around(outline: Outline) -> List<Vec2> {
     (tip, bite) = (toward(corner), outline.bite(corner))
     start = tip * F32(outline.side) + (toward(corner.previous()) - tip) * F32(bite.before)
     end = tip * F32(outline.side) + (toward(corner.next()) - tip) * F32(bite.after)
-    points.extend([start, handle_of(outline, corner), end])
+    points.extend([start, knob_place(outline, corner), end])
   }
 
   points
 }
 
-// The nearest handle that's within reach. Where two bites meet, both of theirs may be.
+// The nearest knob that's within reach. Where two bites meet, both of theirs may be.
 pub fn corner_near(outline: Outline, place: Vec2, reach: F32) -> Corner? {
   var found: Corner? = none, least = reach
   for corner in Corner.all {
-    distance = (handle_of(outline, corner) - place).length()
+    distance = (knob_place(outline, corner) - place).length()
     if distance < least { (found, least) = (corner, distance) }
   }
 
   found
 }
 
-// The outline whose handle for this corner is nearest to a place. The cursor often stops just
+// The outline whose knob for this corner is nearest to a place. The cursor often stops just
 // halfway between two bites, and the nudge keeps a rounding error from choosing between them.
 pub fn dragged(outline: Outline, corner: Corner, place: Vec2) -> Outline {
   rows = rows_from_sides(F32(outline.side), place)
@@ -49,19 +49,19 @@ pub fn dragged(outline: Outline, corner: Corner, place: Vec2) -> Outline {
   outline.with_bite(corner, before.round().to_int_clamped(), after.round().to_int_clamped())
 }
 
-pub data Handle { center: Vec2, radius: F32 }
+pub data Knob { center: Vec2, radius: F32 }
 
-pub fn handles_of(outline: Outline, lit: Corner?) -> List<Handle> {
-  Corner.all.map(corner => Handle {
-    center: handle_of(outline, corner),
+pub fn knobs_of(outline: Outline, lit: Corner?) -> List<Knob> {
+  Corner.all.map(corner => Knob {
+    center: knob_place(outline, corner),
     radius: F32(outline.side) * (if lit == corner { 0.042 } else { 0.028 }),
   })
 }
 
-pub fn Handle.quad(self) -> Quad { Quad.square(@center, @radius * 1.6) }
+pub fn Knob.quad(self) -> Quad { Quad.square(@center, @radius * 1.6) }
 
-// A brass knob with a groove in it, on a dark disc.
-pub fn Handle.color_at(self, place: Vec2, pixel: F32) -> Rgba {
+// It's brass with a groove in it, on a dark disc.
+pub fn Knob.color_at(self, place: Vec2, pixel: F32) -> Rgba {
   (distance, blur) = ((place - @center).length() / @radius, pixel / @radius * 0.7)
   metal = smoothstep(blur, -blur, max(distance - 1, 0.14 - (distance - 0.6).abs()))
   night.mix(brass, metal).with_alpha(smoothstep(blur, -blur, distance - 1.25))
