@@ -1,6 +1,7 @@
 // What lies around the pavement: a brass edge, the light that it spills, and a faint lattice.
 import shading { Rgb, Vec2, exp, fract, smoothstep, srgb, vec3 }
-import ./plane { Rim, lattice_point, row_gap }
+import ./plane { lattice_point, row_gap }
+import ./rim { Rim }
 
 pub const night = srgb(0x0b1020)
 

@@ -23,12 +23,12 @@ pub fn Cursor.moved(self, across: Steps, down: Steps, side: Side) -> Cursor {
 
 // This lies over the canvas, and a viewBox is fitted into that just as the camera is.
 pub view CursorRing(cursor: Cursor, side: Side, is_held: Bool) {
-  (corner, place) = (view_size * -0.5, cursor.place() / F32(side))
+  (top_left, place) = (view_size * -0.5, cursor.place() / F32(side))
 
   <svg
     class="cursor"
     class.held={is_held}
-    viewBox="{F64(corner.x)} {F64(corner.y)} {F64(view_size.x)} {F64(view_size.y)}"
+    viewBox="{F64(top_left.x)} {F64(top_left.y)} {F64(view_size.x)} {F64(view_size.y)}"
     aria-hidden="true"
   >
     <circle cx={F64(place.x)} cy={F64(place.y)} r="0.035"/>

@@ -2,7 +2,7 @@
 import markup
 import shading { Rgb }
 import ./pattern { Pattern }
-import ./plane { corners_of, normal_of }
+import ./plane { vertices_of, normal_of }
 import ./tiling { Face, Tile, tiles_of }
 
 // The drawing is measured in millimeters, and fits a sheet of A4 or Letter.
@@ -45,8 +45,8 @@ pub fn drawing_of(pattern: Pattern) -> Text {
 }
 
 fn points_of(tile: Tile, scale: F32) -> Text {
-  corners_of(tile)
-    .map(corner => "{F64(corner.x * scale).to_fixed(3)},{F64(corner.y * scale).to_fixed(3)}")
+  vertices_of(tile)
+    .map(vertex => "{F64(vertex.x * scale).to_fixed(3)},{F64(vertex.y * scale).to_fixed(3)}")
     .join(" ")
 }
 

@@ -34,13 +34,14 @@ fn expect_true_drawing(svg: Str, pattern: Pattern) {
     })
 
     expect numbers.size == 8
-    corners = List.filled_by(6, k => vec2(numbers[k % 4 * 2], numbers[k % 4 * 2 + 1]))
+    vertices = List.filled_by(6, k => vec2(numbers[k % 4 * 2], numbers[k % 4 * 2 + 1]))
     for k in 0..4 {
-      point = lattice_point(corners[k])
+      point = lattice_point(vertices[k])
       expect (point - vec2(point.x.round(), point.y.round())).length() < 0.001
-      expect ((corners[k + 1] - corners[k]).length() - 1).abs() < 0.001
-      if (corners[k + 2] - corners[k]).length() > 1.5 { continue }
-      fills[triangle_around((corners[k] + corners[k + 1] + corners[k + 2]) / 3)] = fill_of(polygon)
+      expect ((vertices[k + 1] - vertices[k]).length() - 1).abs() < 0.001
+      if (vertices[k + 2] - vertices[k]).length() > 1.5 { continue }
+      fills[triangle_around((vertices[k] + vertices[k + 1] + vertices[k + 2]) / 3)] =
+        fill_of(polygon)
     }
   }
 
@@ -65,7 +66,8 @@ test "the heart's drawing has 396 diamonds in Dusk's colors, whatever its look a
   tab = open_tab("/#{heart_code}")
   for button in ["Save drawing", "Tiles", "Unpin 1", "Save drawing"] { tab.click(button) }
   svg = tab.downloads()[0].text()
-  expect tab.downloads()[0].name == "frozen-corners-12-899.svg" and tab.downloads()[1].text() == svg
+  expect tab.downloads()[0].name == "frozen-vertices-12-899.svg"
+    and tab.downloads()[1].text() == svg
   expect pieces(svg, "<polygon", ">").size == 396
   expect key_of(svg) == ["108 top", "144 left", "144 right"]
   expect pieces(svg, "<rect", ">").map(tag => fill_of(tag)) == ["#ffb997", "#d24085", "#542f93"]

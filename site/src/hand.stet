@@ -1,11 +1,11 @@
 // What the viewer's pointer does to the world.
 import shading { Vec2, mix, saturate }
-import ./knobs { corner_near, corners_around, dragged, knob_place }
-import ./outline { Corner, Outline, longest_side }
+import ./knobs { corner_near, dragged, knob_place }
+import ./outline { Corner, longest_side }
 import ./pile { Pile, has_only_pinned, keeps_pinned_heights, keeps_pins }
 import ./pins { pin_at, pin_drawn_at }
-import ./plane { Rim }
 import ./pouring { Flow, has_only_flowed }
+import ./rim { is_by_pavement }
 import ./world { Refusal, World, take_whole }
 
 pub table Tool | label: Str | hint: Str {
@@ -101,24 +101,6 @@ fn grip_at(pile: Pile, place: Vec2, tool: Tool) -> Grip {
     :pour => :flowing(:pour)
     :scoop => :flowing(:scoop)
   }
-}
-
-// Whether a place is on the pavement, or at most a tile from it. The rim's depth alone would reach
-// twice that far beyond a sharp point. The cursor can be exactly a tile away, which still counts.
-fn is_by_pavement(outline: Outline, place: Vec2) -> Bool {
-  if Rim.of(outline).depth_at(place) >= 0 { return true }
-  points = corners_around(outline)
-  for at, from in points {
-    if distance_to_edge(place, from, points[(at + 1) % points.size]) < 1.001 { return true }
-  }
-
-  false
-}
-
-fn distance_to_edge(place: Vec2, from: Vec2, to: Vec2) -> F32 {
-  along = (to - from).normalize_or_zero()
-  nearest = from + along * (place - from).dot(along).clamp(0, (to - from).length())
-  (place - nearest).length()
 }
 
 pub fn Hand.move_to(edit self, edit world: World, place: Vec2) -> Refusal? {

@@ -3,10 +3,11 @@ import shading { direction, vec2 }
 import test_tabs { css, wait }
 import ./cursor { Cursor }
 import ./dice { Dice }
-import ./knobs { corners_around, knob_place }
-import ./outline { Stack, any_outline }
+import ./knobs { knob_place }
+import ./outline { Outline, Stack, any_outline }
 import ./pins { pins_of }
 import ./plane { place_of, row_gap }
+import ./rim { polygon_of }
 import ./tiling { Triangle, is_paved }
 import ./viewer { Viewer, figure, pattern_in }
 
@@ -107,7 +108,7 @@ test "a press pours or scoops just if it's within a tile of the pavement, wherev
   set_time_limit(3m)
   var dice = Dice(seed)
   outline = any_outline(4 + 2 * dice.below(11), edit dice, often_widest: true)
-  (start, points) = (World(outline, :boil, seed), corners_around(outline))
+  (start, points) = (World(outline, :boil, seed), polygon_of(outline))
   for k in 0..8 {
     var world = copy start, hand = Hand()
     place = around(points[dice.below(points.size)], if k == 0 { 40 } else { 2 }, edit dice)

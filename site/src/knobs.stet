@@ -1,34 +1,12 @@
 // The six knobs by which the outline is dragged. Each sits in the crook of its corner's bite.
-import math { tau }
-import shading { Quad, Rgba, Vec2, direction, smoothstep }
+import shading { Quad, Rgba, Vec2, smoothstep }
 import ./backdrop { brass, night }
 import ./outline { Corner, Outline }
-import ./plane { rows_from_sides }
+import ./rim { notch_at, rows_from_sides }
 
 const nudge: F32 = 0.001
 
-// The way to a corner from the middle of the hexagon.
-pub fn toward(corner: Corner) -> Vec2 { direction((F32(Int(corner)) - 1.5) * tau / 6) }
-
-pub fn knob_place(outline: Outline, corner: Corner) -> Vec2 {
-  bite = outline.bite(corner)
-  toward(corner) * F32(outline.side)
-    + (toward(corner.previous()) - toward(corner)) * F32(bite.before)
-    + (toward(corner.next()) - toward(corner)) * F32(bite.after)
-}
-
-// The outline as a polygon, with three points for each bite.
-pub fn corners_around(outline: Outline) -> List<Vec2> {
-  var points = List<Vec2>()
-  for corner in Corner.all {
-    (tip, bite) = (toward(corner), outline.bite(corner))
-    start = tip * F32(outline.side) + (toward(corner.previous()) - tip) * F32(bite.before)
-    end = tip * F32(outline.side) + (toward(corner.next()) - tip) * F32(bite.after)
-    points.extend([start, knob_place(outline, corner), end])
-  }
-
-  points
-}
+pub fn knob_place(outline: Outline, corner: Corner) -> Vec2 { notch_at(outline, corner).crook }
 
 // The nearest knob that's within reach. Where two bites meet, both of theirs may be.
 pub fn corner_near(outline: Outline, place: Vec2, reach: F32) -> Corner? {

@@ -5,11 +5,11 @@ import math { tau }
 import shading { Vec2, vec3 }
 import ./backdrop { brass }
 import ./drawing { hex_of }
-import ./knobs { corners_around }
 import ./paint { Look, Paint, grout }
 import ./pattern { Pattern }
 import ./pins { pins_of }
-import ./plane { corners_of, normal_of }
+import ./plane { vertices_of, normal_of }
+import ./rim { polygon_of }
 import ./surface { Sight }
 import ./tiling { Tile, tiles_of }
 
@@ -23,7 +23,7 @@ fn draw(pattern: Pattern, canvas: HTMLCanvasElement) {
   edge = F64(canvas.height) / 2.08 / F64(side)
   pen.set_transform(edge, 0, 0, edge, F64(canvas.width) / 2.0, F64(canvas.height) / 2.0)
 
-  trace_around(pen, corners_around(pile.outline))
+  trace_around(pen, polygon_of(pile.outline))
   pen.stroke_style = hex_of(brass)
   pen.line_width = 4.0 / edge
   pen.stroke()
@@ -55,9 +55,9 @@ fn draw(pattern: Pattern, canvas: HTMLCanvasElement) {
   }
 }
 
-fn trace_around(pen: CanvasRenderingContext2D, corners: [Vec2]) {
+fn trace_around(pen: CanvasRenderingContext2D, points: [Vec2]) {
   pen.begin_path()
-  for corner in corners { pen.line_to(F64(corner.x), F64(corner.y)) }
+  for point in points { pen.line_to(F64(point.x), F64(point.y)) }
   pen.close_path()
 }
 
@@ -69,10 +69,10 @@ fn middle_of(tile: Tile) -> Sight {
 
 // The grout shows around a tile, and above and below a ribbon.
 fn painted_part(tile: Tile, look: Look) -> List<Vec2> {
-  corners = corners_of(tile)
+  vertices = vertices_of(tile)
   List.filled_by(4, k => match look {
-    :cubes => corners[k]
-    :tiles => corners[k].mix(corners[(k + 2) % 4], 0.06)
-    :ribbons => corners[k].mix(corners[3 - k], 0.24)
+    :cubes => vertices[k]
+    :tiles => vertices[k].mix(vertices[(k + 2) % 4], 0.06)
+    :ribbons => vertices[k].mix(vertices[3 - k], 0.24)
   })
 }

@@ -2,7 +2,7 @@
 // hexagon, with y running down. A lattice point is the same place as (u, v), which tiling.stet
 // uses.
 import shading { Camera2d, Vec2, Vec3, floor, vec2, vec3 }
-import ./outline { Corner, Height, Outline, Stack }
+import ./outline { Height, Stack }
 import ./tiling { Coordinate, Face, Tile, Triangle, reach }
 
 // The distance between two rows of the lattice.
@@ -25,8 +25,8 @@ pub fn normal_of(face: Face) -> Vec3 {
   }
 }
 
-// The places of a tile's corners, in order around it. A wall's upper two come first.
-pub fn corners_of(tile: Tile) -> List<Vec2> {
+// The places of a tile's vertices, in order around it. A wall's upper two come first.
+pub fn vertices_of(tile: Tile) -> List<Vec2> {
   vertex = vec2(F32(tile.cube.x), F32(tile.cube.y)) - F32(tile.cube.z)
   (along, opposite) = match tile.face {
     :right => (vec2(0, -1), vec2(1, 0))
@@ -64,36 +64,4 @@ pub fn camera_for(side: Int, aspect: F32) -> Camera2d {
   height = F32(side) * max(view_size.y, view_size.x / aspect)
   size = vec2(height * aspect, height)
   Camera2d { top_left: size * -0.5, size }
-}
-
-// An outline, in the form that shaders read.
-pub data Rim { side: F32, bites: [Vec2; 6] }
-
-pub fn Rim.of(outline: Outline) -> Rim {
-  var bites = [Vec2.zero(); 6]
-  for corner in Corner.all {
-    bite = outline.bite(corner)
-    bites[Int(corner)] = vec2(F32(bite.before), F32(bite.after))
-  }
-
-  Rim { side: F32(outline.side), bites }
-}
-
-// How many rows a place is inside each side of a hexagon, starting from the one at its upper right.
-pub fn rows_from_sides(side: F32, place: Vec2) -> [F32; 6] {
-  point = lattice_point(place)
-  (u, v) = (point.x, point.y)
-  [side + v, side - u + v, side - u, side - v, side + u - v, side + u]
-}
-
-// How far a place is inside the outline. It's negative outside.
-pub fn Rim.depth_at(self, place: Vec2) -> F32 {
-  rows = rows_from_sides(@side, place)
-  var least = @side
-  for k in 0..6 {
-    from_bite = max(rows[k] - @bites[k].x, rows[(k + 5) % 6] - @bites[k].y)
-    least = min(least, min(rows[k], from_bite))
-  }
-
-  least * row_gap
 }

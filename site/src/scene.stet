@@ -11,7 +11,8 @@ import ./outline { Corner }
 import ./paint { Look, Paint }
 import ./palettes { Theme }
 import ./pins { pins_of }
-import ./plane { Rim, camera_for, lattice_point }
+import ./plane { camera_for, lattice_point }
+import ./rim { Rim }
 import ./rings { Rings, with_rings }
 import ./spots { Spot, Spots }
 import ./surface { sight_at }

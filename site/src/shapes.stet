@@ -1,6 +1,6 @@
 // Some outlines that give the boundary a handsome shape.
-import ./knobs { corners_around }
 import ./outline { Corner, Outline, Side }
+import ./rim { polygon_of }
 
 // Each has the same bite, in twelfths of a side, out of some of its corners.
 pub table Shape | label: Str  | before: Int | after: Int {
@@ -35,7 +35,7 @@ pub fn Shape.outline(self, side: Side) -> Outline {
 
 // The points of a polygon for the shape's button, which reach 12 from the origin.
 pub fn Shape.icon(self) -> Text {
-  corners_around(@outline(12))
+  polygon_of(@outline(12))
     .map(point => "{F64(point.x).to_fixed(1)},{F64(point.y).to_fixed(1)}")
     .join(" ")
 }

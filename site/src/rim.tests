@@ -1,5 +1,6 @@
 import ./outline { Side }
-import ./tiling { is_paved }
+import ./plane { place_of }
+import ./tiling { Triangle, is_paved }
 
 test "the rim that's drawn has just the paved triangles inside it" (
   side: Side,
