@@ -1,7 +1,7 @@
 import test_tabs { css, open_tab }
 import ./outline { Outline, Stack }
+import ./picking { pin_drawn_at }
 import ./pile { Pile }
-import ./pins { pin_drawn_at }
 import ./viewer { Viewer }
 
 test "the ring is drawn where the keys point, stays in sight, and goes at a press of the mouse"

@@ -2,8 +2,8 @@
 import shading { Vec2, mix, saturate }
 import ./knobs { corner_near, dragged, knob_place }
 import ./outline { Corner, longest_side }
+import ./picking { pin_drawn_at, pin_for_click, pin_hides_knob }
 import ./pile { Pile, has_only_pinned, keeps_pinned_heights, keeps_pins }
-import ./pins { pin_at, pin_drawn_at }
 import ./pouring { Flow, has_only_flowed }
 import ./rim { is_by_pavement }
 import ./world { Refusal, World, take_whole }
@@ -90,13 +90,13 @@ pub fn Hand.press(edit self, edit world: World, place: Vec2, tool: Tool) -> Refu
 fn corner_at(pile: Pile, place: Vec2, tool: Tool) -> Corner? {
   reach = F32(pile.outline.side) / (if tool == :pin { 20 } else { 10 })
   corner = try corner_near(pile.outline, place, reach)
-  if tool == :pin and pin_drawn_at(pile, place) is not none { none } else { corner }
+  if tool == :pin and pin_hides_knob(pile, place) { none } else { corner }
 }
 
 fn grip_at(pile: Pile, place: Vec2, tool: Tool) -> Grip {
   if corner_at(pile, place, tool) is some(corner) { return :dragging(corner) }
   match tool {
-    :pin => :pinning(pin_at(pile, place) is none)
+    :pin => :pinning(pin_for_click(pile, place) is none)
     _ if not is_by_pavement(pile.outline, place) => :missed
     :pour => :flowing(:pour)
     :scoop => :flowing(:scoop)

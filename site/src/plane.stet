@@ -17,6 +17,9 @@ pub fn top_of(stack: Stack, height: Height) -> Vec2 {
   place_of(vec2(F32(stack.x - height), F32(stack.y - height)) + 0.5)
 }
 
+// How far a point is outside a top, given its offset from the middle. It's negative inside.
+pub fn outside_top(offset: Vec2) -> F32 { lattice_point(offset).max_abs_component() - 0.5 }
+
 pub fn normal_of(face: Face) -> Vec3 {
   match face {
     :right => vec3(1, 0, 0)

@@ -144,3 +144,24 @@ pub fn tiles_of(pile: Pile) -> List<Tile> {
 
   tiles
 }
+
+// The stacks whose tops are on the pavement. A bite may hide a top, along with its pin.
+pub fn stacks_in_view(pile: Pile, is_wanted: fn(Stack) -> Bool) -> List<Stack> {
+  claim every stack in result { pile.outline.has(stack) }
+
+  var stacks = List<Stack>()
+  for x in 0..pile.outline.side {
+    for y in 0..pile.outline.side {
+      stack = Stack { x, y }
+      if is_wanted(stack) and is_paved(pile.outline, half_of_top(pile, stack)) {
+        stacks.push(stack)
+      }
+    }
+  }
+
+  stacks
+}
+
+pub fn half_of_top(pile: Pile, stack: Stack) -> Triangle {
+  Triangle { u: stack.x - pile.height(stack), v: stack.y - pile.height(stack), points_right: true }
+}

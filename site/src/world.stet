@@ -5,13 +5,14 @@ import ./dice { Dice }
 import ./flights { Flight, fly, launch }
 import ./frost { Frost }
 import ./glimpses { Glimpses }
+import ./marks { RefusedEdit }
 import ./outline { Corner, Outline, Stack }
 import ./pace { Pace }
+import ./picking { pin_for_stroke, stack_near }
 import ./pile {
   Pile, has_mirrored, has_only_pinned, is_fitted_toward, keeps_cubes, keeps_pinned_heights,
   keeps_pins,
 }
-import ./pins { Request, pin_near, stack_near }
 import ./plane { top_of }
 import ./pouring { Flow, flow_near, has_only_flowed, is_blocked }
 import ./shuffle { shake, shuffle }
@@ -38,7 +39,7 @@ pub type World {
   pub readonly flights: List<Flight> = [],
   pub readonly time: F32 = 0,
   pub readonly moves: Int = 0,
-  pub readonly refused: Request? = none,
+  pub readonly refused: RefusedEdit? = none,
   shaking_left: F32 = 0,
   owed_tries: F32 = 0,
   owed_steps: F32 = 0,
@@ -162,7 +163,12 @@ pub fn World.flow(edit self, flow: Flow, place: Vec2, count: Size) -> Refusal? {
 pub fn World.set_pin_near(edit self, place: Vec2, is_pinned: Bool) {
   claim has_only_pinned(old @pile, @pile, is_pinned)
   claim every stack: Stack {
-    nearest = if is_pinned { stack_near(old @pile, place) } else { pin_near(old @pile, place) }
+    nearest = if is_pinned {
+      stack_near(old @pile, place)
+    } else {
+      pin_for_stroke(old @pile, place)
+    }
+
     @pile.is_pinned(stack)
       == if nearest == stack { is_pinned } else { (old @pile).is_pinned(stack) }
   }
@@ -172,7 +178,7 @@ pub fn World.set_pin_near(edit self, place: Vec2, is_pinned: Bool) {
     return
   }
 
-  stack = pin_near(@pile, place) else return
+  stack = pin_for_stroke(@pile, place) else return
   @pile.set_pin(stack, false)
   @jolt()
 }
@@ -265,8 +271,8 @@ pub fn World.mirror(edit self) -> Refusal? {
   none
 }
 
-fn World.refuse(edit self, take request: Request) -> Refusal {
-  @refused = request
+fn World.refuse(edit self, take asked: RefusedEdit) -> Refusal {
+  @refused = asked
   :pinned
 }
 
