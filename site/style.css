@@ -35,8 +35,10 @@ main { display: grid; grid-template: 100dvh / 20.5rem 1fr; }
 /* Messages lie over the panel's title, so that they hide none of the pavement. */
 :root { --message-inset: 0.4rem auto auto 0.5rem; --message-width: 19.5rem; }
 .toasts { --toasts-inset: var(--message-inset); width: var(--message-width); }
-:root:has(dialog[open]) .toasts { --toasts-inset: auto auto 0.4rem 0.5rem; }
 .toast { width: 100%; padding-block: 0.35rem; color: #eef1fb; background: #1d2850; border-color: var(--brass); }
+
+/* The list moves into a dialog that's open, and then keeps to the bottom, clear of its title. */
+dialog[open] .toasts { --toasts-inset: auto auto 0.4rem 0.5rem; }
 
 /* On a phone the pavement comes first, and the controls scroll beneath it. */
 @media (max-width: 700px) {

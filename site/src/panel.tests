@@ -1,5 +1,6 @@
 import test_tabs { css, open_tab, wait }
 import ./album { cubes_in, open_from, tab_with_full_album }
+import ./links { Copier, LockedClipboard }
 import ./pattern { heart_code, plain }
 import ./viewer { figure, is_on, rests_at }
 
@@ -33,6 +34,17 @@ test "three messages at once are all in the window, and clear of the pavement an
       and box.x + box.width <= F64(width)
       and box.y + box.height <= F64(height)
   }
+}
+
+test "a message is at the bottom of the window just while a dialog is open"
+    with Copier = LockedClipboard {} {
+  set_time_limit(2m)
+  tab = open_tab("/#{heart_code}")
+  tab.resize(1000, 700)
+  for button in ["Keep", each("Album", "Help", "Copy link")] { tab.click(button) }
+  expect tab.bounding_box(css(".toast")).y > 600.0
+  tab.press("escape")
+  expect tab.bounding_box(css(".toast")).y < 100.0
 }
 
 test "at 390 wide, Mirror fits beside Album, and can be pressed" {
