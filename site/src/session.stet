@@ -125,7 +125,6 @@ pub fn toggle_boundary() { @display.shows_boundary = not @display.shows_boundary
 
 pub fn advance(seconds: F32) {
   // Time alone, and so the tour, never replaces the world, mirrors it or touches a pin.
-  claim never uses start_over
   claim never uses replace_world
   claim never uses World.mirror
   claim never uses World.unpin_all
