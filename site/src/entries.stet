@@ -1,6 +1,7 @@
 // What the album holds, and in what order.
 import ./pattern { Pattern }
 
+// The claim below says 24 for itself, so that a slip here can't change it too.
 pub const album_size = 24
 
 // The entry with the highest rank comes first.

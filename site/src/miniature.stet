@@ -13,6 +13,9 @@ import ./rim { polygon_of }
 import ./surface { Sight }
 import ./tiling { Tile, tiles_of }
 
+// The hexagon is two sides high, and the rest leaves room for the line around it.
+const height_in_sides = 2.08
+
 pub view Miniature(pattern: Pattern) {
   <canvas width="240" height="276" aria-hidden="true" on.mount={draw(pattern, element)}></canvas>
 }
@@ -20,7 +23,7 @@ pub view Miniature(pattern: Pattern) {
 fn draw(pattern: Pattern, canvas: HTMLCanvasElement) {
   pen = canvas.get_context("2d") else return
   (pile, side) = (pattern.pile, pattern.pile.outline.side)
-  edge = F64(canvas.height) / 2.08 / F64(side)
+  edge = F64(canvas.height) / height_in_sides / F64(side)
   pen.set_transform(edge, 0, 0, edge, F64(canvas.width) / 2.0, F64(canvas.height) / 2.0)
 
   trace_around(pen, polygon_of(pile.outline))

@@ -99,6 +99,7 @@ fn row_bytes(bytes: [u8], side: Side, x: Place) -> [u8] {
 }
 
 pub fn pack(pile: Pile) -> List<u8> {
+  // The largest pile has 48 rows of 18 bytes.
   claim result.size <= 864
   claim unpack(result, pile.outline.side) is some(rows) and pile.has_rows(rows)
 

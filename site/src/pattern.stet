@@ -19,6 +19,8 @@ const checksum_size = 8
 pub data Pattern { pile: Pile, look: Look, theme: Theme }
 
 pub fn Pattern.code(self) -> Text {
+  // This keeps a link short enough to send. The header's 16 bytes and at most 864 of stacks make
+  // 1,174 characters of base64, and the checksum adds 8.
   claim result.size <= 1182
 
   sealed(@bytes())

@@ -2,6 +2,7 @@
 // starting over or a mirroring, or couldn't be put back in the album.
 import ./pattern { Pattern }
 
+// The claims below say 6 and 5 for themselves, so that a slip here can't change them too.
 const recent_size = 6
 
 pub type Recent { pub readonly patterns: List<Pattern> }
