@@ -1,4 +1,5 @@
-import test_tabs { TestColor, open_tab, wait }
+import test_tabs { TestColor, css, open_tab, wait }
+import ./drawing { key_of }
 import ./viewer { Viewer, figure, hue_of }
 
 with test_tabs
@@ -17,6 +18,31 @@ test "the corners keep their colors around a middle that keeps changing" {
   viewer.look()
   expect viewer.middle() != before
   expect viewer.corners() == [:gold, :red, :blue, :gold, :red, :blue]
+}
+
+test "the example in README.md runs as it's shown" {
+  set_time_limit(5m)
+  viewer = Viewer()
+  tab = viewer.tab
+  wait(1s)
+  expect figure(tab, "cubes") == 23_328
+  for button in ["Still", "Start over with a side of 12"] { tab.click(button) }
+  expect figure(tab, "cubes") == 864
+  viewer.reach("Heart")
+  expect viewer.shows("Heart", 899)
+  tab.press("up")
+  expect figure(tab, "cubes") == 907
+
+  tab.click("Keep")
+  expect tab.is_visible("Kept. It's first in your album.")
+  tab.click("Save drawing")
+  drawing = tab.downloads()[0]
+  expect drawing.name == "frozen-corners-12-907.svg"
+  expect key_of(drawing.text()) == ["108 top", "144 left", "144 right"]
+
+  tab.click("Album")
+  expect tab.texts(css("#album .open span, #album small")) == ["Side 12", "907 cubes"]
+  expect tab.texts(css("#recent small")) == ["23,328 cubes"]
 }
 
 test "a browser that has no GPU is told so" {
