@@ -66,8 +66,7 @@ test "the heart's drawing has 396 diamonds in Dusk's colors, whatever its look a
   tab = open_tab("/#{heart_code}")
   for button in ["Save drawing", "Tiles", "Unpin 1", "Save drawing"] { tab.click(button) }
   svg = tab.downloads()[0].text()
-  expect tab.downloads()[0].name == "frozen-vertices-12-899.svg"
-    and tab.downloads()[1].text() == svg
+  expect tab.downloads()[0].name == "frozen-corners-12-899.svg" and tab.downloads()[1].text() == svg
   expect pieces(svg, "<polygon", ">").size == 396
   expect key_of(svg) == ["108 top", "144 left", "144 right"]
   expect pieces(svg, "<rect", ">").map(tag => fill_of(tag)) == ["#ffb997", "#d24085", "#542f93"]
