@@ -2,7 +2,7 @@
 import markup
 import shading { Rgb }
 import ./pattern { Pattern }
-import ./plane { vertices_of, normal_of }
+import ./plane { normal_of, vertices_of }
 import ./tiling { Face, Tile, tiles_of }
 
 // The drawing is measured in millimeters, and fits a sheet of A4 or Letter.

@@ -8,7 +8,7 @@ import ./drawing { hex_of }
 import ./paint { Look, Paint, grout }
 import ./pattern { Pattern }
 import ./pins { pins_of }
-import ./plane { vertices_of, normal_of }
+import ./plane { normal_of, vertices_of }
 import ./rim { polygon_of }
 import ./surface { Sight }
 import ./tiling { Tile, tiles_of }
